@@ -1,0 +1,20 @@
+# Notes
+
+## Open questions about the spec
+- **When are the claps counted?** Whoever claps first is one ahead for a moment in every beat. So
+  the counts are compared for a lap only when the two have just clapped together, within 50 ms.
+- **What does the pull limit?** It's taken as the most that any one of the partner's beats can differ
+  from its own pulse, however many claps it hears in that beat.
+- **Can a piece be lost?** The spec doesn't say. Here a piece also ends when the counts are far
+  apart, so that someone who stops clapping still gets a graph.
+
+## Rules that must always hold
+1. My partner only answers claps that I've already made. If I haven't clapped near it lately, it
+   keeps its own pulse exactly.
+2. My partner never changes a beat by more than the pull on its card, whatever I do.
+3. I only get a lap when I've made exactly one more clap than my partner, and we clap together.
+4. I only get a lap when I've held every holding point, in order, for all of its claps.
+5. When I've earned a holding point or a lap, I get it.
+6. Only the times of my claps decide a piece. A slow screen doesn't change the result.
+7. Every piece ends with a graph of my drift and offers a partner with different habits, and the
+   claps that I'm still making don't wipe it away.
