@@ -1,17 +1,108 @@
-// The computer partner. Times and lengths are in milliseconds.
+// The computer partner, which keeps its own pulse but is tugged toward claps that land close to
+// its own. Times and lengths are in milliseconds.
 
 pub type Period = Int where 400 <= it <= 1000
+pub type Pull = Int where 0 <= it <= 100
+pub type Reach = Int where 0 <= it <= 500
 
-pub type Partner {
-  pub readonly period: Period,
-  // When it last clapped.
-  pub readonly last: Int,
+// Which claps a partner gives way to, and in which of its beats.
+pub table Manner | heeds_early: Bool | heeds_late: Bool | this_beat: Bool | next_beat: Bool {
+  follows        | true              | true             | true            | false
+  hurries        | true              | false            | true            | false
+  waits          | false             | true             | true            | false
+  lags           | true              | true             | false           | true
+  lingers        | true              | true             | true            | true
 }
 
+pub data Habits {
+  // The length of a beat of its own pulse.
+  period: Period,
+  // The most that it ever shortens or stretches a beat.
+  pull: Pull,
+  // How close to one of its own claps another has to land to tug it.
+  reach: Reach,
+  manner: Manner,
+}
+
+pub type Partner {
+  pub readonly habits: Habits,
+  // When it last clapped, and when it will clap next.
+  pub readonly last: Int,
+  pub readonly due: Int,
+  // How much it has already decided to stretch the beat after this one.
+  pub readonly owed: Int = 0,
+  // When it last heard a clap that was within its reach.
+  pub readonly heard: ProofOnly<Int?> = proof_only(none),
+}
+  // No beat differs from its own pulse by more than its pull.
+  claim -@habits.pull <= @due - @last - @habits.period <= @habits.pull
+  claim -@habits.pull <= @owed <= @habits.pull
+
+  // It's off its pulse only if it has heard a close clap, at most one long beat before this one.
+  claim if @due != @last + @habits.period {
+    @heard is some(at) and @last - @habits.period - @habits.pull <= at < @due
+  }
+  claim if @owed != 0 { @heard is some(at) and @last <= at < @due }
+
 // The partner's first clap is at `start`.
-pub fn Partner.new(period: Period, start: Int) -> Partner { Partner { period, last: start } }
+pub fn Partner.new(habits: Habits, start: Int) -> Partner {
+  claim result.habits == habits and result.last == start and result.heard is none
 
-// When it will clap next.
-pub fn Partner.due(self) -> Int { @last + @period }
+  Partner { habits, last: start, due: start + habits.period }
+}
 
-pub fn Partner.clap(edit self) { @last = @due() }
+// How much longer this beat is than its own pulse. It's negative while the partner hurries.
+pub fn Partner.stretch(self) -> Int { @due - @last - @habits.period }
+
+// How long after the partner's nearest clap `at` is. It's negative if that clap is yet to come.
+pub fn Partner.lateness(self, at: Int) -> Int {
+  if at - @last <= @due - at { at - @last } else { at - @due }
+}
+
+// Makes the clap that's due, and begins the next beat.
+pub fn Partner.clap(edit self) {
+  claim @last == old @due and @habits == old @habits and @heard == old @heard
+
+  length = @habits.period + @owed
+  @last = @due
+  @due = @last + length
+  @owed = 0
+}
+
+// Lets the partner hear a clap, which has to fall in its current beat.
+pub fn Partner.hear(edit self, at: Int) {
+  proved require @last <= at < @due
+
+  // It can't take back a clap, or move one to before what it's answering.
+  claim @last == old @last and at < @due and @habits == old @habits
+
+  // Only a close clap changes anything.
+  claim if at - @last > @habits.reach and old @due - at > @habits.reach {
+    identical(self, old self)
+  } else {
+    @heard == at
+  }
+
+  // It never moves away from the clap.
+  claim if at - @last <= old @due - at {
+    @due >= old @due and @owed >= old @owed
+  } else {
+    @due <= old @due and @owed <= old @owed
+  }
+
+  lateness = @lateness(at)
+  if lateness.abs() > @habits.reach { return }
+  @heard = proof_only(at)
+
+  Habits { period, pull, manner, .. } = @habits
+  is_heeded = if lateness < 0 { manner.heeds_early } else { manner.heeds_late }
+  if not is_heeded { return }
+
+  // It meets the other clap half way, as far as its pull allows.
+  tug = lateness / 2
+  if manner.this_beat {
+    @due = @last + period + (@stretch() + tug).clamp(-pull, pull)
+  }
+
+  if manner.next_beat { @owed = (@owed + tug).clamp(-pull, pull) }
+}

@@ -1,7 +1,56 @@
+fn partner_who(manner: Manner) -> Partner {
+  Partner.new(Habits { period: 600, pull: 30, reach: 150, manner }, 0)
+}
+
+// The lengths of the first three beats, when the partner hears these claps in the first.
+fn beats_after(manner: Manner, claps: [Int]) -> List<Int> {
+  var partner = partner_who(manner), lengths = List<Int>()
+  for at in claps {
+    if partner.last <= at < partner.due {
+      partner.hear(at)
+    } else {
+      panic("{at} is in another beat")
+    }
+  }
+
+  for _ in 0..3 {
+    lengths.push(partner.due - partner.last)
+    partner.clap()
+  }
+
+  lengths
+}
+
 test "left alone, a partner keeps its own pulse" {
-  var partner = Partner.new(600, 1000)
+  var partner = partner_who(each(Manner.all))
   for beat in 1..=10 {
     partner.clap()
-    expect partner.last == 1000 + 600 * beat
+    expect partner.last == 600 * beat
   }
+}
+
+test "a partner meets a close clap half way" {
+  expect beats_after(:follows, [40]) == [620, 600, 600]
+  expect beats_after(:follows, [560]) == [580, 600, 600]
+  expect beats_after(:follows, [0]) == [600, 600, 600]
+}
+
+test "a clap tugs up to the edge of the partner's reach, and no further" {
+  expect beats_after(:follows, [150]) == [630, 600, 600]
+  expect beats_after(:follows, [151, 300, 449]) == [600, 600, 600]
+  expect beats_after(:follows, [450]) == [570, 600, 600]
+}
+
+test "a flurry of claps moves a beat no further than the pull" {
+  expect beats_after(:follows, [40, 50, 60, 70]) == [630, 600, 600]
+  expect beats_after(:lingers, [460, 470, 480, 569]) == [570, 570, 600]
+}
+
+test "each manner answers in its own way" {
+  expect beats_after(:hurries, [560]) == [580, 600, 600]
+  expect beats_after(:hurries, [40]) == [600, 600, 600]
+  expect beats_after(:waits, [560]) == [600, 600, 600]
+  expect beats_after(:waits, [40]) == [620, 600, 600]
+  expect beats_after(:lags, [560]) == [600, 580, 600]
+  expect beats_after(:lingers, [40]) == [620, 620, 600]
 }
