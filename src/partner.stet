@@ -59,6 +59,9 @@ pub fn Partner.lateness(self, at: Int) -> Int {
   if at - @last <= @due - at { at - @last } else { at - @due }
 }
 
+// How far through the current beat `at` is, in thousandths.
+pub fn Partner.phase(self, at: Int) -> Int { 1000 * (at - @last) / (@due - @last) }
+
 // Makes the clap that's due, and begins the next beat.
 pub fn Partner.clap(edit self) {
   claim @last == old @due and @habits == old @habits and @heard == old @heard

@@ -1,0 +1,119 @@
+// One piece: both performers' claps, and how it ends. Times are in milliseconds.
+import ./holds { Course, Hold, whole_beat }
+import ./partner { Habits, Partner }
+
+// Two claps that are at most this far apart sound as one.
+pub const together_ms = 50
+
+// The piece falls apart when the player's count is this far below the partner's, or above a lap.
+const lost_by = 3
+
+pub type Ending = lapped | left_behind | ran_away | stopped
+
+// One of the player's claps, and whether the partner gave way to it.
+pub data Clap { at: Int, has_tugged: Bool }
+
+// Whether the player has made exactly one more clap than the partner, the last two were together,
+// and every hold was held in order.
+spec fn is_lap(claps: [Clap], partner_claps: [Int], course: Course) -> Bool {
+  claps.size == partner_claps.size + 1
+    and partner_claps.size > 0
+    and -50 <= claps[claps.size - 1].at - partner_claps[partner_claps.size - 1] <= 50
+    and course.passed.size == course.holds.size
+    and holds.held_in_order(course.holds, course.gaps, course.passed)
+}
+
+pub type Piece {
+  pub readonly partner: Partner,
+  pub readonly course: Course,
+  pub readonly now: Int,
+  pub readonly claps: List<Clap> = [],
+  // The partner claps alone until the player joins in. These are its claps from the one that was
+  // nearest to the player's first.
+  pub readonly partner_claps: List<Int> = [],
+  pub readonly ending: Ending? = none,
+}
+  claim (@ending == :lapped) == is_lap(@claps, @partner_claps, @course)
+  claim @course.gaps.size == @claps.size
+  claim if @ending is none { @partner.last <= @now < @partner.due }
+
+  // The claps that are counted for the partner are the ones that it made, each within its pull.
+  claim if @claps.is_empty() { @partner_claps.is_empty() }
+  claim if @partner_claps.last() is some(latest) { latest == @partner.last }
+  claim every i in 1..@partner_claps.size {
+    (@partner_claps[i] - @partner_claps[i - 1] - @partner.habits.period).abs()
+      <= @partner.habits.pull
+  }
+
+  // The partner hasn't heard any clap but those that the player has made.
+  claim if @partner.heard is some(at) { at <= @now and @claps.any(clap => clap.at == at) }
+
+// The partner's first clap is at `start`.
+pub fn Piece.new(habits: Habits, take holds: List<Hold>, start: Int) -> Piece {
+  claim result.partner.habits == habits and result.course.holds == old holds
+
+  Piece { partner: Partner.new(habits, start), course: Course.new(holds), now: start }
+}
+
+pub fn Piece.has_begun(self) -> Bool { not @claps.is_empty() }
+
+// Makes the partner's claps that are due by `now`, each at its own time.
+pub fn Piece.advance(edit self, now: Int) {
+  require now >= @now
+  claim @now == now and @claps == old @claps and @course == old @course
+  claim @partner.habits == old @partner.habits
+  claim if old @ending is not none { @ending == old @ending }
+
+  while @ending is none and @partner.due <= now {
+    @partner.clap()
+    @now = @partner.last
+    if not @claps.is_empty() { @partner_claps.push(@partner.last) }
+    @ending = judge(@claps, @partner_claps, @course)
+  }
+
+  @now = now
+}
+
+// The player claps. If the partner's clap is due at the same moment, that comes first.
+pub fn Piece.clap(edit self, at: Int) {
+  require at >= @now
+  claim @partner.habits == old @partner.habits and @course.holds == old @course.holds
+  claim if old @ending is not none { @ending == old @ending }
+
+  // A clap counts once, unless the piece was over before it. Its gap is the lead in claps, less
+  // the part of its beat that the partner has been through.
+  claim if @ending is none or @claps != old @claps {
+    @claps.size == old @claps.size + 1
+      and @claps[@claps.size - 1].at == at
+      and @course.gaps
+        == old @course.gaps + [
+          1000 * (@claps.size - @partner_claps.size)
+            - 1000 * (at - @partner.last) / (@partner.due - @partner.last),
+        ]
+  }
+
+  @advance(at)
+  if @ending is not none { return }
+  if @claps.is_empty() and @partner.lateness(at) >= 0 { @partner_claps.push(@partner.last) }
+
+  plan = (@partner.due, @partner.owed)
+  @partner.hear(at)
+  @claps.push(Clap { at, has_tugged: (@partner.due, @partner.owed) != plan })
+  @course.record(whole_beat * (@claps.size - @partner_claps.size) - @partner.phase(at))
+  @ending = judge(@claps, @partner_claps, @course)
+}
+
+// The player gives up, unless the piece is over already.
+pub fn Piece.stop(edit self) {
+  if @ending is none { @ending = :stopped }
+}
+
+// How the piece ends after its latest clap, or none if it goes on.
+fn judge(claps: [Clap], partner_claps: [Int], course: Course) -> Ending? {
+  lead = claps.size - partner_claps.size
+  if lead <= -lost_by { return :left_behind }
+  if lead >= 1 + lost_by { return :ran_away }
+
+  distance = ((try claps.last()).at - try partner_claps.last()).abs()
+  if lead == 1 and distance <= together_ms and course.is_complete() { :lapped } else { none }
+}
