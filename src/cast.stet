@@ -1,0 +1,56 @@
+// The partners, and the piece that's played with each.
+import ./holds { Hold, Margin, Offset }
+import ./partner { Habits, Manner, Period, Pull, Reach }
+import ./piece { Piece }
+
+pub table Member | title: Str | period: Period | pull: Pull | reach: Reach | manner: Manner {
+  ada            | "Ada"      | 750            | 12         | 120          | :follows
+  bram           | "Bram"     | 720            | 25         | 170          | :follows
+  cleo           | "Cleo"     | 690            | 30         | 240          | :hurries
+  dov            | "Dov"      | 660            | 32         | 240          | :waits
+  elsa           | "Elsa"     | 630            | 35         | 180          | :lags
+  fitz           | "Fitz"     | 600            | 40         | 200          | :lingers
+}
+
+pub table describe(member: Member) -> Str {
+  :ada  => "Steady, and only leans a little toward you."
+  :bram => "Eager to agree. It takes a push to get away."
+  :cleo => "Chases you when you're early, and never waits."
+  :dov  => "Lets you go, then drags when you come up behind."
+  :elsa => "Thinks it over, and answers a beat late."
+  :fitz => "Answers every close clap, then answers it again."
+}
+
+// Every piece begins with a hold at no offset, so that the two start together.
+table score(member: Member) -> (List<Offset>, Margin) {
+  :ada  => ([0, 500], 90)
+  :bram => ([0, 333, 667], 80)
+  :cleo => ([0, 250, 500], 75)
+  :dov  => ([0, 500, 750], 70)
+  :elsa => ([0, 250, 500, 750], 70)
+  :fitz => ([0, 200, 400, 600, 800], 65)
+}
+
+const claps_per_hold = 4
+
+pub fn Member.habits(self) -> Habits {
+  Habits { period: @period, pull: @pull, reach: @reach, manner: @manner }
+}
+
+pub fn Member.holds(self) -> List<Hold> {
+  (offsets, margin) = score(self)
+  offsets.map(offset => Hold { offset, margin, claps: claps_per_hold })
+}
+
+pub fn Member.piece(self, start: Int) -> Piece {
+  claim result.partner.habits.pull == @pull
+
+  Piece.new(@habits(), @holds(), start)
+}
+
+// After the last partner comes the first again.
+pub fn Member.next(self) -> Member {
+  claim result.habits() != @habits()
+
+  Member.all[(Int(self) + 1) % Member.all.size]
+}
