@@ -1,14 +1,38 @@
-// The state of the interface. There are no ports here, so the caller says what time it is, in
-// milliseconds.
-import ./partner { Habits, Partner }
+// The state of the interface, and what the player can do to it. There are no ports here, so the
+// caller says what time it is, in milliseconds.
+import ./cast { Member }
+import ./piece { Piece }
 
-const habits = Habits { period: 750, pull: 12, reach: 120, manner: :follows }
+pub type Stage = welcome | playing(Member, Piece) | reviewing(Member, Piece)
 
-pub type App { pub readonly partner: Partner, pub readonly now: Int = 0 }
+pub type App { pub readonly stage: Stage = :welcome, pub readonly up_next: Member = :ada }
 
-pub fn App.new() -> App { App { partner: Partner.new(habits, 0) } }
+pub fn App.new() -> App { App {} }
+
+pub fn App.start(edit self, member: Member, now: Int) {
+  @stage = :playing(member, member.piece(now))
+}
+
+pub fn App.offer(edit self, member: Member) { @up_next = member }
 
 pub fn App.advance(edit self, now: Int) {
-  @now = now
-  while @partner.due <= now { @partner.clap() }
+  if edit @stage is :playing(_, piece) { piece.advance(now) }
+}
+
+pub fn App.clap(edit self, now: Int) {
+  if edit @stage is :playing(_, piece) { piece.clap(now) }
+}
+
+// Leaves the piece for its results, and offers the next partner. If the player never joined in,
+// there's nothing to review.
+pub fn App.finish(edit self, now: Int) {
+  :playing(member, played) = @stage else return
+  var piece = copy played
+  piece.advance(now)
+  piece.stop()
+  if piece.has_begun() {
+    (@stage, @up_next) = (:reviewing(member, piece), member.next())
+  } else {
+    (@stage, @up_next) = (:welcome, member)
+  }
 }

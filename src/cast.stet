@@ -54,3 +54,5 @@ pub fn Member.next(self) -> Member {
 
   Member.all[(Int(self) + 1) % Member.all.size]
 }
+
+pub fn Member.previous(self) -> Member { Member.all[(Int(self) - 1).floor_mod(Member.all.size)] }

@@ -1,14 +1,106 @@
 // What the screen shows, and what each key does.
 import extra/term_ui as ui
+import extra/tui { Run }
 import ./app { App }
+import ./cast { Member }
+import ./inks
+import ./piece { Piece }
+import ./words
 
 const frame_ms = 20
-const flash_ms = 120
+
+// How long a piece stays on the screen after its last clap.
+const bow = 1500ms
+
+const instructions =
+  "Clap slightly faster than a partner who keeps trying to fall in with you, until you have "
+    + "lapped them by exactly one beat.\n\n"
+    + "Space is your clap. Start together, then edge ahead. At each holding point, keep the gap "
+    + "steady for four claps before you move on. Then meet your partner again, one clap up."
 
 // This runs again after every key or timer, so it changes the state only inside a handler.
 pub fn show(edit app: App) {
-  ui.label(if app.now - app.partner.last < flash_ms { "clap" } else { "" })
-  if ui.every("frame", Duration.from_ms(frame_ms)) { app.advance(ui.elapsed().ms()) }
-  if ui.is_pressed(:char('q'), help: "quit") { ui.quit() }
+  ui.column(height: :fill, padding: (1, 0), () => match app.stage {
+    :welcome => welcome(app.up_next)
+    :playing(member, piece) => performance(member, piece)
+    :reviewing(member, piece) => review(member, piece, app.up_next)
+  })
+
+  handle_events(edit app, ui.elapsed().ms())
   ui.key_help()
+}
+
+fn handle_events(edit app: App, now: Int) {
+  match app.stage {
+    :welcome => choose_partner(edit app, now)
+    :playing(_, piece) => play(edit app, piece, now)
+    // Space does nothing here, since the player may still be clapping.
+    :reviewing(member, _) => {
+      choose_partner(edit app, now)
+      if ui.is_pressed(:char('r'), help: "{member.title} again") { app.start(member, now) }
+    }
+  }
+
+  if ui.is_pressed(:char('q'), help: "quit") { ui.quit() }
+}
+
+fn choose_partner(edit app: App, now: Int) {
+  if ui.is_pressed(:enter, help: "play with {app.up_next.title}") { app.start(app.up_next, now) }
+  if ui.is_pressed(:left) { app.offer(app.up_next.previous()) }
+  if ui.is_pressed(:right, help: "another partner") { app.offer(app.up_next.next()) }
+}
+
+fn play(edit app: App, piece: Piece, now: Int) {
+  // The wait is cut short for the partner's next clap, so that it's shown on time.
+  is_over = piece.ending is not none
+  wait = if is_over { frame_ms } else { min(frame_ms, piece.partner.due - piece.now) }
+  if ui.after("frame {piece.now}", Duration.from_ms(wait)) { app.advance(now) }
+
+  if ui.is_pressed(:char(' '), help: "clap") { app.clap(now) }
+  if ui.is_pressed(:escape, help: "stop") { app.finish(now) }
+  if is_over and ui.after("bow", bow) { app.finish(now) }
+}
+
+fn welcome(up_next: Member) {
+  ui.column(gap: 1, padding: (1, 1), () => {
+    ui.label("GAIN ONE CLAP", style: inks.strong)
+    ui.text(instructions)
+  })
+
+  ui.spacer()
+  invitation(up_next)
+}
+
+fn performance(member: Member, piece: Piece) {
+  card(member)
+  ui.label("Claps: you {piece.claps.size}, {member.title} {piece.partner_claps.size}")
+  if piece.course.gaps.last() is some(gap) { ui.label("Gap: {words.beats(gap)}") }
+}
+
+fn review(member: Member, piece: Piece, up_next: Member) {
+  ending = piece.ending else panic("a piece is reviewed only once it has ended")
+  seconds = (piece.claps[piece.claps.size - 1].at - piece.claps[0].at) / 1000
+  ui.styled_text([
+    Run {
+      text: words.verdict(ending, member),
+      style: if ending is :lapped { inks.done } else { inks.trouble },
+    },
+    Run { text: "  {piece.claps.size.with_noun("clap", "claps")} to {piece.partner_claps.size}" },
+    Run { text: ", in {seconds} s" },
+  ])
+  ui.spacer()
+  invitation(up_next)
+}
+
+fn invitation(member: Member) {
+  title = "Your next partner ({Int(member) + 1} of {Member.all.size})"
+  ui.panel(title, padding: (1, 0), () => card(member))
+}
+
+fn card(member: Member) {
+  ui.styled_text([
+    Run { text: member.title, style: inks.partner },
+    Run { text: "  {cast.describe(member)}" },
+  ])
+  ui.text("Pulse {member.period} ms · pull {member.pull} ms · reach {member.reach} ms", inks.faint)
 }

@@ -1,14 +1,97 @@
-// A Session runs the view with no terminal.
+import ./players { Player }
 
-fn screen(edit session: ui.Session, edit app: App) -> Text {
-  session.render((edit provider) => with ui.View = edit provider { show(edit app) }).text()
+const escape = "\x1b"
+const right = "\x1b[C"
+const left = "\x1b[D"
+
+// The game on a screen with no terminal, and the time there.
+type Seat { app: App, session: ui.Session, now: Int = 0 }
+
+fn Seat.new(size: (Int, Int) = (80, 24)) -> Seat {
+  var seat = Seat { app: App.new(), session: ui.Session.new(size) }
+  _ = seat.screen()
+  seat
 }
 
-test "the partner's claps flash on the screen" {
-  var app = App.new(), session = ui.Session.new((80, 24))
-  expect screen(edit session, edit app).contains("clap")
-  session.advance(400ms)
-  expect not screen(edit session, edit app).contains("clap")
-  session.advance(350ms)
-  expect screen(edit session, edit app).contains("clap")
+fn Seat.frame(edit self) -> tui.Frame {
+  @session.render((edit provider) => with ui.View = edit provider { show(edit @app) })
+}
+
+fn Seat.screen(edit self) -> Text { @frame().text() }
+
+fn Seat.press(edit self, keys: Str) {
+  @session.send_keys(keys)
+  _ = @frame()
+}
+
+fn Seat.wait(edit self, ms: Int) {
+  @now += ms
+  @session.advance(Duration.from_ms(ms))
+  _ = @frame()
+}
+
+// Claps as a steady player would, until the piece ends or this many claps have been made.
+fn Seat.play(edit self, claps: Int = 100) {
+  var player = Player.new(1, 15.0)
+  for _ in 0..claps {
+    :playing(_, piece) = @app.stage else return
+    if piece.ending is not none { return }
+    @wait(player.next_clap(piece) - @now)
+    @press(" ")
+  }
+}
+
+fn after_a_lap(size: (Int, Int) = (80, 24)) -> Seat {
+  var seat = Seat.new(size)
+  seat.press("\r")
+  seat.play()
+  seat.wait(1500)
+  seat
+}
+
+test "the welcome states the partner's pull, and the arrows choose another" {
+  var seat = Seat.new()
+  expect seat.screen().contains("Pulse 750 ms · pull 12 ms · reach 120 ms")
+  seat.press(right)
+  expect seat.screen().contains("play with Bram")
+  seat.press(left + left)
+  expect seat.screen().contains("play with Fitz")
+}
+
+test "Space claps at the time that it's pressed" {
+  var seat = Seat.new()
+  seat.wait(5000)
+  seat.press("\r")
+  seat.wait(563)
+  seat.press(" ")
+  expect seat.screen().contains("0.25")
+  expect seat.app.stage is :playing(_, piece) and piece.claps[0].at == 5563
+}
+
+test "a lap leads to the results and a new partner, which more claps don't dismiss" {
+  var seat = after_a_lap()
+  seat.press("   ")
+  expect seat.app.stage is :reviewing(:ada, _) and seat.screen().contains("You lapped Ada!")
+  seat.press("\r")
+  expect seat.app.stage is :playing(:bram, _)
+}
+
+test "a piece that's lost has results too, and can be tried again" {
+  var seat = Seat.new()
+  seat.press("\r ")
+  seat.wait(3000)
+  seat.wait(1500)
+  expect seat.screen().contains("Ada carried on without you.  1 clap to 4")
+  seat.press("r")
+  expect seat.app.stage is :playing(:ada, piece) and not piece.has_begun()
+}
+
+test "Esc stops a piece, or goes back if it hasn't begun" {
+  var seat = Seat.new()
+  seat.press("\r")
+  seat.press(escape)
+  expect seat.app.stage is :welcome
+  seat.press("\r ")
+  seat.press(escape)
+  expect seat.screen().contains("You stopped before lapping Ada.")
 }

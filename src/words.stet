@@ -1,0 +1,27 @@
+// Numbers and endings, as the player reads them.
+import ./cast { Member }
+import ./piece { Ending }
+
+// A gap as a number of beats, such as 0.25.
+pub fn beats(gap: Int) -> Text {
+  hundredths = (gap.abs() + 5) / 10
+  sign = if gap < 0 and hundredths > 0 { "-" } else { "" }
+  "{sign}{hundredths / 100}.{(hundredths % 100).zero_pad(2)}"
+}
+
+test beats {
+  0     => "0.00"
+  -4    => "0.00"
+  667   => "0.67"
+  996   => "1.00"
+  -1250 => "-1.25"
+}
+
+pub fn verdict(ending: Ending, member: Member) -> Text {
+  match ending {
+    :lapped => "You lapped {member.title}!"
+    :left_behind => "{member.title} carried on without you."
+    :ran_away => "You ran too far ahead of {member.title}."
+    :stopped => "You stopped before lapping {member.title}."
+  }
+}
