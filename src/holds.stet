@@ -61,6 +61,17 @@ pub fn Course.current(self) -> Hold? { @holds.get(@passed.size) }
 
 pub fn Course.is_complete(self) -> Bool { @passed.size == @holds.size }
 
+// How many claps have counted toward the hold at `index`.
+pub fn Course.claps_held(self, index: Size) -> Size {
+  if index < @passed.size {
+    @holds[index].claps
+  } else if index == @passed.size {
+    @streak
+  } else {
+    0
+  }
+}
+
 pub fn Course.record(edit self, gap: Int) {
   claim @gaps == old @gaps + [gap] and @holds == old @holds
 

@@ -4,10 +4,14 @@ import extra/tui { Run }
 import ./app { App }
 import ./cast { Member }
 import ./inks
+import ./partner { Partner }
 import ./piece { Piece }
+import ./ring
 import ./words
 
 const frame_ms = 20
+const sidebar_width = 32
+const meter_width = 10
 
 // How long a piece stays on the screen after its last clap.
 const bow = 1500ms
@@ -72,9 +76,60 @@ fn welcome(up_next: Member) {
 }
 
 fn performance(member: Member, piece: Piece) {
-  card(member)
-  ui.label("Claps: you {piece.claps.size}, {member.title} {piece.partner_claps.size}")
-  if piece.course.gaps.last() is some(gap) { ui.label("Gap: {words.beats(gap)}") }
+  ui.with_size((columns, rows) => ui.row(height: :fill, gap: 1, () => {
+    has_sidebar = columns >= 2 * sidebar_width
+    room = if has_sidebar { columns - sidebar_width - 4 } else { columns }
+    ui.spacer()
+    ui.canvas(width: :fixed(min(room, 2 * rows + 2)), (edit frame) => {
+      ring.draw(edit frame, piece, member.title)
+    })
+
+    if has_sidebar { sidebar(member, piece) }
+    ui.spacer()
+  }))
+}
+
+fn sidebar(member: Member, piece: Piece) {
+  ui.column(width: :fixed(sidebar_width), () => {
+    ui.spacer()
+    ui.panel("", padding: (1, 0), border_style: inks.faint, () => {
+      card(member)
+      tug_meter(piece.partner)
+    })
+
+    ui.column(gap: 1, padding: (2, 1), () => {
+      ui.label("Claps: you {piece.claps.size}, {member.title} {piece.partner_claps.size}")
+      ui.column(() => checklist(piece))
+    })
+
+    ui.spacer()
+  })
+}
+
+fn tug_meter(partner: Partner) {
+  stretch = partner.stretch()
+  if stretch == 0 { return ui.label("Keeping own time", style: inks.faint) }
+  doing = if stretch < 0 { "Hurrying" } else { "Waiting " }
+  bar = "█".repeat((stretch.abs() * meter_width).ceil_div(partner.habits.pull))
+  ui.label("{doing} {bar.pad_end(meter_width, '.')} {stretch.abs()} ms", style: inks.partner)
+}
+
+fn checklist(piece: Piece) {
+  course = piece.course
+  for index, hold in course.holds {
+    title = if hold.offset == 0 {
+      "  Start together"
+    } else {
+      "{index} Hold {words.beats(hold.offset)}"
+    }
+
+    held = course.claps_held(index)
+    tally = "● ".repeat(held) + "○ ".repeat(hold.claps - held)
+    ui.label("{title.pad_end(18)}{tally}", style: inks.for_hold(course, index))
+  }
+
+  style = if piece.ending == :lapped { inks.done } else { inks.for_hold(course, course.holds.size) }
+  ui.label("  Meet again, one clap up", style: style)
 }
 
 fn review(member: Member, piece: Piece, up_next: Member) {
@@ -102,5 +157,5 @@ fn card(member: Member) {
     Run { text: member.title, style: inks.partner },
     Run { text: "  {cast.describe(member)}" },
   ])
-  ui.text("Pulse {member.period} ms · pull {member.pull} ms · reach {member.reach} ms", inks.faint)
+  ui.text("Pulls up to {member.pull} ms a beat, toward claps within {member.reach} ms.")
 }

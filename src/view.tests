@@ -51,7 +51,7 @@ fn after_a_lap(size: (Int, Int) = (80, 24)) -> Seat {
 
 test "the welcome states the partner's pull, and the arrows choose another" {
   var seat = Seat.new()
-  expect seat.screen().contains("Pulse 750 ms · pull 12 ms · reach 120 ms")
+  expect seat.screen().contains("Pulls up to 12 ms a beat, toward claps within 120 ms.")
   seat.press(right)
   expect seat.screen().contains("play with Bram")
   seat.press(left + left)
@@ -94,4 +94,14 @@ test "Esc stops a piece, or goes back if it hasn't begun" {
   seat.press("\r ")
   seat.press(escape)
   expect seat.screen().contains("You stopped before lapping Ada.")
+}
+
+test "the sidebar shows the counts, the holds so far and the partner's tug" {
+  var seat = Seat.new()
+  seat.press("\r ")
+  seat.wait(770)
+  seat.press(" ")
+  screen = seat.screen()
+  expect screen.contains("Claps: you 2, Ada 2") and screen.contains("Start together  ● ● ○ ○")
+  expect screen.contains("Waiting  █████████. 10 ms")
 }

@@ -1,0 +1,121 @@
+// The ring, which is one beat around, with the partner at the top.
+//
+// A hand sweeps it clockwise once in each of the partner's beats, and a clap lands where the hand
+// is. So a player who claps earlier and earlier works their way around counterclockwise.
+import math { tau }
+import extra/tui { Frame, Style }
+import ./dots { Dots, per_column, per_row }
+import ./holds { whole_beat }
+import ./inks
+import ./piece { Piece, together_ms }
+import ./words
+
+// How long a performer's name stays lit after a clap.
+const flash_ms = 120
+
+// The room outside the ring for its labels, in dots.
+const rim = 8
+
+// A circle's center and radius, in dots.
+data Circle { x: Int, y: Int, radius: Int }
+
+fn Circle.wider(self, by_dots: Int) -> Circle { Circle { ..self, radius: @radius + by_dots } }
+
+fn Circle.point(self, gap: Int) -> (Int, Int) {
+  angle = F64(gap) * tau / F64(whole_beat)
+  (@x - nearest(F64(@radius) * angle.sin()), @y - nearest(F64(@radius) * angle.cos()))
+}
+
+fn nearest(length: F64) -> Int { length.round().to_int() else panic("it's within the screen") }
+
+fn Circle.arc(self, edit canvas: Dots, from: Int, to: Int, style: Style) {
+  for gap in from..=to { canvas.set(@point(gap), style) }
+}
+
+fn Circle.band(self, edit canvas: Dots, middle: Int, margin: Int, style: Style) {
+  for layer in -1..=2 {
+    @wider(layer).arc(edit canvas, middle - margin, middle + margin, style)
+  }
+}
+
+fn Circle.mark(self, edit frame: Frame, gap: Int, text: Str, style: Style) {
+  (x, y) = @point(gap)
+  put_centered(edit frame, x.floor_div(per_column), y.floor_div(per_row), text, style)
+}
+
+fn put_centered(edit frame: Frame, column: Int, row: Int, text: Str, style: Style) {
+  frame.put(column - text.char_count() / 2, row, text, style)
+}
+
+pub fn draw(edit frame: Frame, piece: Piece, name: Str) {
+  var canvas = Dots.new(frame.columns, frame.rows)
+  (x, y) = (canvas.width / 2, canvas.height / 2)
+  ring = Circle { x, y, radius: max(min(x, y) - rim, 1) }
+  gap = piece.course.gaps.last()
+
+  ring.arc(edit canvas, 0, whole_beat, inks.faint)
+  if gap is some(gained) {
+    ring.arc(edit canvas, 0, min(gained, whole_beat), inks.player)
+  }
+
+  draw_reach(edit canvas, ring, piece)
+  draw_holds(edit canvas, ring, piece)
+  if piece.ending is none {
+    hand = -piece.partner.phase(piece.now)
+    tail = ring.wider(-ring.radius * 2 / 5)
+    canvas.line(tail.point(hand), ring.wider(-3).point(hand), inks.strong)
+  }
+
+  canvas.paint(edit frame)
+  label_holds(edit frame, ring, piece)
+  ring.wider(rim - 1).mark(edit frame, 0, "▼", inks.partner)
+  if gap is some(gained) { ring.mark(edit frame, gained, " ● ", lit(inks.player)) }
+  draw_center(edit frame, piece, name)
+}
+
+// Marks, inside the ring, where a clap tugs the partner.
+fn draw_reach(edit canvas: Dots, ring: Circle, piece: Piece) {
+  habits = piece.partner.habits
+  reach = habits.reach * whole_beat / habits.period
+  from = if habits.manner.heeds_late { -reach } else { 0 }
+  to = if habits.manner.heeds_early { reach } else { 0 }
+  ring.wider(-6).arc(edit canvas, from, to, Style { ..inks.partner, bold: false, dim: true })
+}
+
+fn draw_holds(edit canvas: Dots, ring: Circle, piece: Piece) {
+  // The finish takes the place of the opening hold.
+  is_finishing = piece.course.is_complete()
+  for index, hold in piece.course.holds {
+    if is_finishing and hold.offset == 0 { continue }
+    ring.band(edit canvas, hold.offset, hold.margin, inks.for_hold(piece.course, index))
+  }
+
+  if is_finishing {
+    margin = together_ms * whole_beat / piece.partner.habits.period
+    ring.band(edit canvas, 0, margin, if piece.ending == :lapped { inks.done } else { inks.goal })
+  }
+}
+
+fn label_holds(edit frame: Frame, ring: Circle, piece: Piece) {
+  for index, hold in piece.course.holds {
+    if hold.offset == 0 { continue }
+    ring.wider(rim - 1).mark(edit frame, hold.offset, "{index}", inks.for_hold(piece.course, index))
+  }
+}
+
+fn draw_center(edit frame: Frame, piece: Piece, name: Str) {
+  (column, row) = (frame.columns / 2, frame.rows / 2)
+  player_style = flashing(inks.player, piece.claps.last()?.at, piece.now)
+  partner_style = flashing(inks.partner, piece.partner.last, piece.now)
+  put_centered(edit frame, column - 4, row - 1, "  You ", player_style)
+  put_centered(edit frame, column + 4, row - 1, " {name.pad_end(5)}", partner_style)
+  if piece.course.gaps.last() is some(gap) {
+    put_centered(edit frame, column, row + 1, "{words.beats(gap)} beat", inks.strong)
+  }
+}
+
+fn flashing(style: Style, clapped_at: Int?, now: Int) -> Style {
+  if clapped_at is some(at) and now - at < flash_ms { lit(style) } else { style }
+}
+
+fn lit(style: Style) -> Style { Style { ..style, reverse: true } }
