@@ -57,6 +57,11 @@ pub fn Piece.new(habits: Habits, take holds: List<Hold>, start: Int) -> Piece {
 
 pub fn Piece.has_begun(self) -> Bool { not @claps.is_empty() }
 
+// The time from the player's first clap to their latest.
+pub fn Piece.length(self) -> Int {
+  if @claps.is_empty() { 0 } else { @claps[@claps.size - 1].at - @claps[0].at }
+}
+
 // Makes the partner's claps that are due by `now`, each at its own time.
 pub fn Piece.advance(edit self, now: Int) {
   require now >= @now

@@ -3,6 +3,7 @@ import extra/term_ui as ui
 import extra/tui { Run }
 import ./app { App }
 import ./cast { Member }
+import ./graph
 import ./inks
 import ./partner { Partner }
 import ./piece { Piece }
@@ -134,16 +135,19 @@ fn checklist(piece: Piece) {
 
 fn review(member: Member, piece: Piece, up_next: Member) {
   ending = piece.ending else panic("a piece is reviewed only once it has ended")
-  seconds = (piece.claps[piece.claps.size - 1].at - piece.claps[0].at) / 1000
   ui.styled_text([
     Run {
       text: words.verdict(ending, member),
       style: if ending is :lapped { inks.done } else { inks.trouble },
     },
     Run { text: "  {piece.claps.size.with_noun("clap", "claps")} to {piece.partner_claps.size}" },
-    Run { text: ", in {seconds} s" },
+    Run { text: ", in {words.seconds(piece.length())}" },
   ])
-  ui.spacer()
+  ui.column(height: :fill, padding: (1, 1), () => {
+    ui.canvas((edit frame) => graph.draw(edit frame, piece))
+    ui.styled_text(graph.legend(), wraps: false, align: :center)
+  })
+
   invitation(up_next)
 }
 

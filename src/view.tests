@@ -72,6 +72,7 @@ test "a lap leads to the results and a new partner, which more claps don't dismi
   var seat = after_a_lap()
   seat.press("   ")
   expect seat.app.stage is :reviewing(:ada, _) and seat.screen().contains("You lapped Ada!")
+  expect seat.screen().contains("1.00 ┤") and seat.screen().contains("Bram  Eager to agree")
   seat.press("\r")
   expect seat.app.stage is :playing(:bram, _)
 }
@@ -82,6 +83,7 @@ test "a piece that's lost has results too, and can be tried again" {
   seat.wait(3000)
   seat.wait(1500)
   expect seat.screen().contains("Ada carried on without you.  1 clap to 4")
+  expect seat.screen().contains("1.00 ┤") and seat.screen().contains("Bram  Eager to agree")
   seat.press("r")
   expect seat.app.stage is :playing(:ada, piece) and not piece.has_begun()
 }

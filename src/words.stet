@@ -17,6 +17,8 @@ test beats {
   -1250 => "-1.25"
 }
 
+pub fn seconds(ms: Int) -> Text { "{(ms + 500) / 1000} s" }
+
 pub fn verdict(ending: Ending, member: Member) -> Text {
   match ending {
     :lapped => "You lapped {member.title}!"

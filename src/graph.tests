@@ -1,0 +1,37 @@
+import ./cast { Member }
+
+fn graph_of(claps: [Int], size: (Int, Int)) -> Frame {
+  var piece = Member.ada.piece(0), frame = Frame.new(size)
+  for at in claps { piece.clap(at) }
+  draw(edit frame, piece)
+  frame
+}
+
+test "the line stays level while the player holds, and climbs as they gain" {
+  lap = [0, 750, 1500, 2250, 2813, 3375, 4125, 4875, 5625, 6188, 6750]
+  expect graph_of(lap, (27, 7)).text().lines() == [
+    " 1.00 ┤⠁ ⠁ ⠁ ⠁ ⠁ ⠁ ⠁ ⠁ ⠁ ⡡⠊",
+    "      │                ⢀⠎",
+    " 0.50 ┤⠂ ⠂ ⠂ ⠂ ⠂⡔⠒⠒⠒⠒⠒⠒⠊ ⠂",
+    "      │       ⢀⠜",
+    " 0.00 ┤⣀⣀⣀⣀⣀⣀⣀⠎⡀ ⡀ ⡀ ⡀ ⡀ ⡀",
+    "      └────────────────────",
+    "      0 s               7 s",
+  ]
+}
+
+test "a dropped clap shows below zero" {
+  lines = graph_of([0, 1500], (27, 7)).text().lines()
+  expect lines[2].starts_with(" 0.00") and lines[4].char_count() == 27
+}
+
+test "holds and tugs are told from drifting by their colors" {
+  styles = graph_of([0, 750, 1500, 2250, 2940, 3500], (60, 12))
+    .runs()
+    .flat_map(row => { row.map(run => run.style) })
+  expect styles.has(inks.done) and styles.has(inks.partner) and styles.has(inks.player)
+}
+
+test "a single clap can be drawn, at any size" {
+  expect graph_of([100], (each(0, 7, 8, 80), each(0, 2, 3, 24))) succeeds
+}
