@@ -3,10 +3,11 @@ import extra/term_ui as ui
 import extra/tui { Run }
 import ./app { App }
 import ./cast { Member }
+import ./coach
 import ./graph
 import ./inks
 import ./partner { Partner }
-import ./piece { Piece }
+import ./piece { Ending, Piece }
 import ./ring
 import ./words
 
@@ -17,11 +18,15 @@ const meter_width = 10
 // How long a piece stays on the screen after its last clap.
 const bow = 1500ms
 
-const instructions =
+const aim =
   "Clap slightly faster than a partner who keeps trying to fall in with you, until you have "
-    + "lapped them by exactly one beat.\n\n"
-    + "Space is your clap. Start together, then edge ahead. At each holding point, keep the gap "
-    + "steady for four claps before you move on. Then meet your partner again, one clap up."
+    + "lapped them by exactly one beat."
+
+const method =
+  "Space is your clap. Start together, then edge ahead. At each holding point, keep the gap "
+    + "steady for four claps before you move on. Then meet your partner again, one clap up.\n\n"
+    + "Your clap lands where the ring's hand is, so aim for the yellow stretch. Inside the pink "
+    + "arc, it tugs your partner after you."
 
 // This runs again after every key or timer, so it changes the state only inside a handler.
 pub fn show(edit app: App) {
@@ -69,7 +74,13 @@ fn play(edit app: App, piece: Piece, now: Int) {
 fn welcome(up_next: Member) {
   ui.column(gap: 1, padding: (1, 1), () => {
     ui.label("GAIN ONE CLAP", style: inks.strong)
-    ui.text(instructions)
+    ui.text(aim)
+    ui.column(padding: (4, 0), () => {
+      ui.label("You      ●      ●      ●      ●      ●      ●      ●", style: inks.player)
+      ui.label("Partner  ●       ●        ●       ●        ●       ●", style: inks.partner)
+    })
+
+    ui.text(method)
   })
 
   ui.spacer()
@@ -88,6 +99,14 @@ fn performance(member: Member, piece: Piece) {
     if has_sidebar { sidebar(member, piece) }
     ui.spacer()
   }))
+
+  ui.styled_text([status(member, piece)], wraps: false, align: :center)
+}
+
+fn status(member: Member, piece: Piece) -> Run {
+  if piece.ending is some(ending) { return verdict(ending, member) }
+  advice = coach.advise(piece)
+  Run { text: advice.message, style: if advice.is_warning { inks.trouble } else { inks.strong } }
 }
 
 fn sidebar(member: Member, piece: Piece) {
@@ -135,20 +154,37 @@ fn checklist(piece: Piece) {
 
 fn review(member: Member, piece: Piece, up_next: Member) {
   ending = piece.ending else panic("a piece is reviewed only once it has ended")
-  ui.styled_text([
-    Run {
-      text: words.verdict(ending, member),
-      style: if ending is :lapped { inks.done } else { inks.trouble },
-    },
-    Run { text: "  {piece.claps.size.with_noun("clap", "claps")} to {piece.partner_claps.size}" },
-    Run { text: ", in {words.seconds(piece.length())}" },
-  ])
+  ui.column(padding: (1, 0), () => {
+    ui.label("")
+    ui.styled_text(summary(member, piece, ending))
+  })
+
   ui.column(height: :fill, padding: (1, 1), () => {
     ui.canvas((edit frame) => graph.draw(edit frame, piece))
     ui.styled_text(graph.legend(), wraps: false, align: :center)
   })
 
   invitation(up_next)
+}
+
+fn summary(member: Member, piece: Piece, ending: Ending) -> List<Run> {
+  counts = "{piece.claps.size.with_noun("clap", "claps")} to {piece.partner_claps.size}"
+  var runs: List<Run> = [
+    verdict(ending, member),
+    Run { text: "  {counts}, in {words.seconds(piece.length())}.  " },
+  ]
+  if ending is :lapped {
+    lurches = coach.count_lurches(piece.course)
+    runs.push(Run { text: coach.stars(lurches), style: inks.goal })
+    runs.push(Run { text: " {lurches.with_noun("lurch", "lurches")}" })
+  }
+
+  runs
+}
+
+fn verdict(ending: Ending, member: Member) -> Run {
+  style = if ending is :lapped { inks.done } else { inks.trouble }
+  Run { text: words.verdict(ending, member), style }
 }
 
 fn invitation(member: Member) {

@@ -107,3 +107,18 @@ test "the sidebar shows the counts, the holds so far and the partner's tug" {
   expect screen.contains("Claps: you 2, Ada 2") and screen.contains("Start together  ● ● ○ ○")
   expect screen.contains("Waiting  █████████. 10 ms")
 }
+
+test "the player is told when to join, and when they've dropped a clap" {
+  var seat = Seat.new()
+  seat.press("\r")
+  expect seat.screen().contains("join in with Space")
+  seat.press(" ")
+  seat.wait(1500)
+  seat.press(" ")
+  expect seat.screen().contains("You've dropped a clap.")
+}
+
+test "a smooth lap earns three stars" {
+  var seat = after_a_lap()
+  expect seat.screen().contains("★★★ 0 lurches")
+}

@@ -1,0 +1,59 @@
+// Advice while a piece is played, and a rating once it's won. Neither affects the rules.
+import ./holds { Course, whole_beat }
+import ./piece { Piece, together_ms }
+
+// A change of more than this between two claps is a lurch, and not a drift.
+const max_drift = 150
+
+pub table Advice | message: Str                                     | is_warning: Bool {
+  join           | "Feel the pulse, then join in with Space as the hand passes the top." | false
+  hold           | "Hold it there."                                 | false
+  gain           | "Edge ahead: clap a little faster, toward the yellow stretch." | false
+  break_free     | "Your partner is falling in with you. Push a little harder." | false
+  finish         | "Every hold is passed. Close the ring, and clap together." | false
+  ease_off       | "Too far. Ease off, back to the yellow stretch." | true
+  gently         | "Gently! Drift, and don't jump."                 | true
+  add_one        | "You've dropped a clap. Slip in an extra one."   | true
+  skip_one       | "That's a clap too many. Leave one out."         | true
+}
+
+pub fn advise(piece: Piece) -> Advice {
+  course = piece.course
+  gap = course.gaps.last() else return :join
+  (target, margin) = if course.current() is some(hold) {
+    (Int(hold.offset), Int(hold.margin))
+  } else {
+    (whole_beat, together_ms * whole_beat / piece.partner.habits.period)
+  }
+
+  // A dropped or extra clap doesn't move the marker on the ring, so the player has to be told.
+  came_from = if course.passed.is_empty() { 0 } else { course.holds[course.passed.size - 1].offset }
+  if gap < came_from - whole_beat / 2 { return :add_one }
+  if gap > target + whole_beat / 2 { return :skip_one }
+
+  if gap > target + margin { return :ease_off }
+  if course.streak > 0 { return :hold }
+  if is_lurch(course, course.gaps.size - 1) { return :gently }
+  is_chased = 0 < gap < whole_beat / 2 and piece.claps[piece.claps.size - 1].has_tugged
+  if is_chased { return :break_free }
+  if course.is_complete() { :finish } else { :gain }
+}
+
+fn is_lurch(course: Course, index: Size) -> Bool {
+  index > 0 and (course.gaps[index] - course.gaps[index - 1]).abs() > max_drift
+}
+
+pub fn count_lurches(course: Course) -> Size {
+  var count = 0
+  for index in 0..course.gaps.size {
+    if is_lurch(course, index) { count += 1 }
+  }
+
+  count
+}
+
+pub table stars(lurches: Size) -> Str {
+  0     => "★★★"
+  1..=2 => "★★☆"
+  else  => "★☆☆"
+}

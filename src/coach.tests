@@ -1,0 +1,43 @@
+import ./cast { Member }
+
+// Ada claps every 750 ms from 0, and these claps pass her opening hold.
+const opening: List<Int> = [0, 750, 1500, 2250]
+
+// These go on to pass her hold at half a beat.
+const both_holds: List<Int> = opening + [2800, 3375, 4125, 4875, 5625]
+
+fn after_claps(claps: [Int]) -> Piece {
+  var piece = Member.ada.piece(0)
+  for at in claps { piece.clap(at) }
+  piece
+}
+
+fn advice_after(claps: [Int]) -> Advice { advise(after_claps(claps)) }
+
+test advice_after {
+  []                     => :join
+  [0]                    => :hold
+  [100]                  => :gain
+  [650]                  => :ease_off
+  opening                => :gain
+  opening + [2970]       => :break_free
+  opening + [2800]       => :gently
+  opening + [2625]       => :hold
+  opening + [2500]       => :ease_off
+  opening + [3750]       => :add_one
+  opening + [2600, 2950] => :skip_one
+  both_holds             => :finish
+  both_holds + [7125]    => :add_one
+}
+
+test "a lap by jumps rates below a lap by drifting" {
+  jumped = after_claps(both_holds + [6000])
+  expect jumped.ending == :lapped and count_lurches(jumped.course) == 3 and stars(3) == "★☆☆"
+  expect count_lurches(after_claps(opening + [2950, 3650]).course) == 0 and stars(0) == "★★★"
+}
+
+test "advice stays up after the partner's next clap" {
+  var piece = after_claps(opening + [2970])
+  piece.advance(3300)
+  expect advise(piece) == :break_free
+}
