@@ -28,7 +28,7 @@ table score(member: Member) -> (List<Offset>, Margin) {
   :cleo => ([0, 250, 500], 75)
   :dov  => ([0, 500, 750], 70)
   :elsa => ([0, 250, 500, 750], 70)
-  :fitz => ([0, 200, 400, 600, 800], 65)
+  :fitz => ([0, 200, 500, 800], 60)
 }
 
 const claps_per_hold = 4

@@ -40,13 +40,15 @@ pub fn draw(edit frame: Frame, piece: Piece) {
   // The last two rows are for the time axis.
   (columns, rows) = (frame.columns - axis_columns, frame.rows - 2)
   if columns < 1 or rows < 1 { return }
-  var canvas = Dots.new(columns, rows)
+
+  // The guides have dots of their own, so that the line doesn't recolor them.
+  var guides = Dots.new(columns, rows), canvas = Dots.new(columns, rows)
   span = Span.of(piece)
 
   draw_axes(edit frame, piece.length())
   for level in piece.course.holds.map(hold => Int(hold.offset)) + [whole_beat] {
     y = span.y(canvas, level)
-    for x in 0..canvas.width by 4 { canvas.set((x, y), inks.faint) }
+    for x in 0..canvas.width by 4 { guides.set((x, y), inks.faint) }
     frame.put(0, y / per_row, "{words.beats(level).pad_start(axis_columns - 2)} ┤", inks.faint)
   }
 
@@ -57,6 +59,7 @@ pub fn draw(edit frame: Frame, piece: Piece) {
     previous = point
   }
 
+  guides.paint(edit frame, axis_columns)
   canvas.paint(edit frame, axis_columns)
 }
 

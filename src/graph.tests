@@ -10,7 +10,7 @@ fn graph_of(claps: [Int], size: (Int, Int)) -> Frame {
 test "the line stays level while the player holds, and climbs as they gain" {
   lap = [0, 750, 1500, 2250, 2813, 3375, 4125, 4875, 5625, 6188, 6750]
   expect graph_of(lap, (27, 7)).text().lines() == [
-    " 1.00 ┤⠁ ⠁ ⠁ ⠁ ⠁ ⠁ ⠁ ⠁ ⠁ ⡡⠊",
+    " 1.00 ┤⠁ ⠁ ⠁ ⠁ ⠁ ⠁ ⠁ ⠁ ⠁ ⡠⠊",
     "      │                ⢀⠎",
     " 0.50 ┤⠂ ⠂ ⠂ ⠂ ⠂⡔⠒⠒⠒⠒⠒⠒⠊ ⠂",
     "      │       ⢀⠜",

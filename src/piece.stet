@@ -62,6 +62,14 @@ pub fn Piece.length(self) -> Int {
   if @claps.is_empty() { 0 } else { @claps[@claps.size - 1].at - @claps[0].at }
 }
 
+// How much the partner has stretched this beat, or else the one before. An early clap shortens a
+// beat just as it ends, which would otherwise be too brief to see.
+pub fn Piece.recent_stretch(self) -> Int {
+  if @partner.stretch() != 0 { return @partner.stretch() }
+  [before, after] = @partner_claps.last_items(2) else return 0
+  after - before - @partner.habits.period
+}
+
 // Makes the partner's claps that are due by `now`, each at its own time.
 pub fn Piece.advance(edit self, now: Int) {
   require now >= @now

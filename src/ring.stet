@@ -60,17 +60,20 @@ pub fn draw(edit frame: Frame, piece: Piece, name: Str) {
 
   draw_reach(edit canvas, ring, piece)
   draw_holds(edit canvas, ring, piece)
-  if piece.ending is none {
-    hand = -piece.partner.phase(piece.now)
-    tail = ring.wider(-ring.radius * 2 / 5)
-    canvas.line(tail.point(hand), ring.wider(-3).point(hand), inks.strong)
-  }
-
   canvas.paint(edit frame)
+
+  if piece.ending is none { draw_hand(edit frame, ring, -piece.partner.phase(piece.now)) }
   label_holds(edit frame, ring, piece)
   ring.wider(rim - 1).mark(edit frame, 0, "▼", inks.partner)
   if gap is some(gained) { ring.mark(edit frame, gained, " ● ", lit(inks.player)) }
   draw_center(edit frame, piece, name)
+}
+
+// The hand has dots of its own, so that it doesn't recolor those that it passes.
+fn draw_hand(edit frame: Frame, ring: Circle, gap: Int) {
+  var canvas = Dots.new(frame.columns, frame.rows)
+  canvas.line(ring.wider(-ring.radius * 2 / 5).point(gap), ring.wider(-3).point(gap), inks.strong)
+  canvas.paint(edit frame)
 }
 
 // Marks, inside the ring, where a clap tugs the partner.
@@ -111,6 +114,16 @@ fn draw_center(edit frame: Frame, piece: Piece, name: Str) {
   put_centered(edit frame, column + 4, row - 1, " {name.pad_end(5)}", partner_style)
   if piece.course.gaps.last() is some(gap) {
     put_centered(edit frame, column, row + 1, "{words.beats(gap)} beat", inks.strong)
+  }
+
+  if not piece.course.is_complete() {
+    put_centered(
+      edit frame,
+      column,
+      row + 2,
+      words.tally(piece.course, piece.course.passed.size),
+      inks.goal,
+    )
   }
 }
 

@@ -6,7 +6,6 @@ import ./cast { Member }
 import ./coach
 import ./graph
 import ./inks
-import ./partner { Partner }
 import ./piece { Ending, Piece }
 import ./ring
 import ./words
@@ -114,7 +113,7 @@ fn sidebar(member: Member, piece: Piece) {
     ui.spacer()
     ui.panel("", padding: (1, 0), border_style: inks.faint, () => {
       card(member)
-      tug_meter(piece.partner)
+      tug_meter(piece)
     })
 
     ui.column(gap: 1, padding: (2, 1), () => {
@@ -126,11 +125,11 @@ fn sidebar(member: Member, piece: Piece) {
   })
 }
 
-fn tug_meter(partner: Partner) {
-  stretch = partner.stretch()
+fn tug_meter(piece: Piece) {
+  stretch = piece.recent_stretch()
   if stretch == 0 { return ui.label("Keeping own time", style: inks.faint) }
   doing = if stretch < 0 { "Hurrying" } else { "Waiting " }
-  bar = "█".repeat((stretch.abs() * meter_width).ceil_div(partner.habits.pull))
+  bar = "█".repeat((stretch.abs() * meter_width).ceil_div(piece.partner.habits.pull))
   ui.label("{doing} {bar.pad_end(meter_width, '.')} {stretch.abs()} ms", style: inks.partner)
 }
 
@@ -143,9 +142,7 @@ fn checklist(piece: Piece) {
       "{index} Hold {words.beats(hold.offset)}"
     }
 
-    held = course.claps_held(index)
-    tally = "● ".repeat(held) + "○ ".repeat(hold.claps - held)
-    ui.label("{title.pad_end(18)}{tally}", style: inks.for_hold(course, index))
+    ui.label("{title.pad_end(18)}{words.tally(course, index)}", style: inks.for_hold(course, index))
   }
 
   style = if piece.ending == :lapped { inks.done } else { inks.for_hold(course, course.holds.size) }

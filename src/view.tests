@@ -122,3 +122,18 @@ test "a smooth lap earns three stars" {
   var seat = after_a_lap()
   expect seat.screen().contains("★★★ 0 lurches")
 }
+
+test "a hurried beat stays on the meter until the next clap" {
+  var seat = Seat.new()
+  seat.press("\r ")
+  seat.wait(700)
+  seat.press(" ")
+  seat.wait(400)
+  expect seat.screen().contains("Hurrying ██████████ 12 ms")
+}
+
+test "a narrow screen has no sidebar, but still shows the hold" {
+  var seat = Seat.new((50, 24))
+  seat.press("\r ")
+  expect seat.screen().contains("● ○ ○ ○") and not seat.screen().contains("Claps:")
+}

@@ -1,5 +1,6 @@
 // Numbers and endings, as the player reads them.
 import ./cast { Member }
+import ./holds { Course }
 import ./piece { Ending }
 
 // A gap as a number of beats, such as 0.25.
@@ -18,6 +19,14 @@ test beats {
 }
 
 pub fn seconds(ms: Int) -> Text { "{(ms + 500) / 1000} s" }
+
+// The claps that have counted toward the hold at `index`, such as ● ● ○ ○.
+pub fn tally(course: Course, index: Size) -> Text {
+  held = course.claps_held(index)
+  List
+    .filled_by(course.holds[index].claps, clap => Text(if clap < held { "●" } else { "○" }))
+    .join(" ")
+}
 
 pub fn verdict(ending: Ending, member: Member) -> Text {
   match ending {
