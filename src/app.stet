@@ -5,7 +5,13 @@ import ./piece { Piece }
 
 pub type Stage = welcome | playing(Member, Piece) | reviewing(Member, Piece)
 
-pub type App { pub readonly stage: Stage = :welcome, pub readonly up_next: Member = :ada }
+pub type App {
+  pub readonly stage: Stage = :welcome,
+  pub readonly up_next: Member = :ada,
+  pub readonly is_muted: Bool = false,
+  // The time of the partner's latest clap that `take_sound` has seen.
+  sounded: Int? = none,
+}
 
 pub fn App.new() -> App { App {} }
 
@@ -14,6 +20,16 @@ pub fn App.start(edit self, member: Member, now: Int) {
 }
 
 pub fn App.offer(edit self, member: Member) { @up_next = member }
+
+pub fn App.toggle_sound(edit self) { @is_muted = not @is_muted }
+
+// Returns true once after each of the partner's claps, unless the sound is off.
+pub fn App.take_sound(edit self) -> Bool {
+  :playing(_, piece) = @stage else return false
+  is_new = @sounded != piece.partner.last
+  @sounded = piece.partner.last
+  is_new and not @is_muted
+}
 
 pub fn App.advance(edit self, now: Int) {
   if edit @stage is :playing(_, piece) { piece.advance(now) }

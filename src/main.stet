@@ -15,12 +15,20 @@ data Options is cli.Cli {}
 // How long the program has to finish after a signal such as SIGTERM.
 const time_to_stop = 5s
 
+// The terminal's bell is the sound of the partner's clap.
+const bell = "\x07"
+
 // Takes over the terminal, runs the view until it ends, and then puts the terminal back.
 fn run_on_screen(edit app: App) -> ui.Ending {
   (ending, received) = terminal.full_screen(time_to_stop, screen => with ScreenIo = screen.io() {
-    ui.run(edit app, (edit draft, edit provider) => with ui.View = edit provider {
-      view.show(edit draft)
-    })
+    ui.run(
+      edit app,
+      ui.Options { uses_mouse: false },
+      (edit draft, edit provider) => with ui.View = edit provider {
+        view.show(edit draft)
+        if draft.take_sound() { ScreenIo.write(bell) }
+      },
+    )
   })
 
   // If a signal stopped the program, it exits by that signal once main has returned.

@@ -18,6 +18,27 @@ test "q quits, and the terminal is put back" {
   expect Stdout.out.contains("GAIN ONE CLAP")
 }
 
+test "the bell rings once for each of the partner's claps, until it's muted" {
+  run_as_written()
+  Stdin.after(1s, "\r")
+  Stdin.after(3400ms, "m")
+  Stdin.after(9s, "q")
+
+  // Ada claps at 1, 1.75, 2.5 and 3.25 s.
+  expect main() == 0 and Stdout.out.count(byte => byte == 7) == 4
+}
+
+test "a lap is played from start to finish" {
+  run_as_written()
+  Stdin.after(1s, "\r")
+  for at in [750, 1500, 2250, 3000, 3563, 4125, 4875, 5625, 6375, 6938, 7500] {
+    Stdin.after(1s + Duration.from_ms(at), " ")
+  }
+
+  Stdin.after(12s, "q")
+  expect main() == 0 and Stdout.out.contains("11 claps to 10")
+}
+
 test "Ctrl-C isn't a success" {
   run_as_written()
   Stdin.after(1s, "\x03")

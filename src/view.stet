@@ -50,13 +50,17 @@ fn handle_events(edit app: App, now: Int) {
     }
   }
 
+  if ui.is_pressed(:char('m'), help: if app.is_muted { "unmute" } else { "mute" }) {
+    app.toggle_sound()
+  }
+
   if ui.is_pressed(:char('q'), help: "quit") { ui.quit() }
 }
 
 fn choose_partner(edit app: App, now: Int) {
   if ui.is_pressed(:enter, help: "play with {app.up_next.title}") { app.start(app.up_next, now) }
   if ui.is_pressed(:left) { app.offer(app.up_next.previous()) }
-  if ui.is_pressed(:right, help: "another partner") { app.offer(app.up_next.next()) }
+  if ui.is_pressed(:right, help: "other partners") { app.offer(app.up_next.next()) }
 }
 
 fn play(edit app: App, piece: Piece, now: Int) {
