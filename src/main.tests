@@ -28,6 +28,16 @@ test "the bell rings once for each of the partner's claps, until it's muted" {
   expect main() == 0 and Stdout.out.count(byte => byte == 7) == 4
 }
 
+test "a clap between two frames is timed by the key, and not by either frame" {
+  run_as_written()
+  Stdin.after(1s, "\r")
+  Stdin.after(1570ms, " ")
+  Stdin.after(2s, "q")
+
+  // The frames at 560 and 580 ms would give 0.25 and 0.23.
+  expect main() == 0 and Stdout.out.contains("0.24 beat")
+}
+
 test "a lap is played from start to finish" {
   run_as_written()
   Stdin.after(1s, "\r")

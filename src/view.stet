@@ -75,7 +75,7 @@ fn play(edit app: App, piece: Piece, now: Int) {
 }
 
 fn welcome(up_next: Member) {
-  ui.column(gap: 1, padding: (1, 1), () => {
+  ui.column(height: :fill, gap: 1, padding: (1, 1), () => {
     ui.label("GAIN ONE CLAP", style: inks.strong)
     ui.text(aim)
     ui.column(padding: (4, 0), () => {
@@ -86,7 +86,6 @@ fn welcome(up_next: Member) {
     ui.text(method)
   })
 
-  ui.spacer()
   invitation(up_next)
 }
 
@@ -169,10 +168,12 @@ fn review(member: Member, piece: Piece, up_next: Member) {
 }
 
 fn summary(member: Member, piece: Piece, ending: Ending) -> List<Run> {
-  counts = "{piece.claps.size.with_noun("clap", "claps")} to {piece.partner_claps.size}"
+  claps = piece.claps.size.with_noun("clap", "claps")
   var runs: List<Run> = [
     verdict(ending, member),
-    Run { text: "  {counts}, in {words.seconds(piece.length())}.  " },
+    Run {
+      text: "  {claps} to {piece.partner_claps.size.with_commas()}, in {words.seconds(piece.length())}.  ",
+    },
   ]
   if ending is :lapped {
     lurches = coach.count_lurches(piece.course)

@@ -137,3 +137,50 @@ test "a narrow screen has no sidebar, but still shows the hold" {
   seat.press("\r ")
   expect seat.screen().contains("● ○ ○ ○") and not seat.screen().contains("Claps:")
 }
+
+test "a small screen cuts the instructions short, and not the partner's pull" {
+  var seat = Seat.new((50, 16))
+  expect seat.screen().contains("Pulls up to 12 ms")
+}
+
+test "an hour in unison still ends with its graph" {
+  var app = App.new()
+  app.start(:ada, 0)
+  for beat in 0..=4800 { app.clap(750 * beat) }
+  app.finish(3_600_000)
+  var seat = Seat { app, session: ui.Session.new((80, 24)) }
+  screen = seat.screen()
+  expect screen.contains("4,801 claps to 4,801, in 3600 s") and screen.contains("1.00 ┤")
+}
+
+type Pause = Int where 0 <= it <= 3000
+type Side = Int where 0 <= it <= 100
+type Step = clap(Pause) | wait(Pause) | flurry | enter | again | stop | other | resize(Side, Side)
+type Steps = List<Step> where it.size <= 20
+
+test "whatever the keys and the screen's size, a piece ends with a new partner" (steps: Steps) {
+  var seat = Seat.new()
+  seat.press("\r")
+  for step in steps {
+    was_playing = seat.app.stage is :playing(_, _)
+    match step {
+      :clap(pause) => {
+        seat.wait(pause)
+        seat.press(" ")
+      }
+      :wait(pause) => seat.wait(pause)
+      :flurry => seat.press("  ")
+      :enter => seat.press("\r")
+      :again => seat.press("r")
+      :stop => seat.press(escape)
+      :other => seat.press(right)
+      :resize(columns, rows) => seat.session.resize((columns, rows))
+    }
+
+    if was_playing and seat.app.stage is :reviewing(member, piece) {
+      expect piece.ending is not none and seat.app.up_next.habits() != member.habits()
+    }
+  }
+
+  expect seat.screen() succeeds
+}

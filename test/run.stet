@@ -30,6 +30,11 @@ fn main() {
   terminal = Exec.stream(child, :input) else panic("it has no terminal")
   var screen = tui.Pane.new(80, 24, 0)
   wait_for(terminal, edit screen, "GAIN ONE CLAP")
+
+  // One clap and then silence ends the piece by the real clock.
+  terminal.add("\r ".bytes)
+  wait_for(terminal, edit screen, "Ada carried on without you.  1 clap to 4")
+  wait_for(terminal, edit screen, "play with Bram")
   terminal.add("q".bytes)
 
   // Read to the end, since it can't end while the terminal's buffer is full.
