@@ -12,7 +12,11 @@ pub type HoldLength = Int where 1 <= it <= 8
 // A narrow stretch, in which the player has to make `claps` claps in a row.
 pub data Hold { offset: Offset, margin: Margin, claps: HoldLength }
 
-pub fn Hold.contains(self, gap: Int) -> Bool { @offset - @margin <= gap <= @offset + @margin }
+pub fn Hold.contains(self, gap: Int) -> Bool {
+  claim result == ((gap - @offset).abs() <= @margin)
+
+  @offset - @margin <= gap <= @offset + @margin
+}
 
 // Whether the `count` claps before position `end` all landed in the hold's stretch.
 pub spec fn stays_in(hold: Hold, gaps: [Int], end: Int, count: Int) -> Bool {

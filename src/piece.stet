@@ -45,6 +45,14 @@ pub type Piece {
       <= @partner.habits.pull
   }
 
+  // The counts start from a pair of claps that are at most half a beat apart.
+  claim if @claps.size > 0 and @partner_claps.size > 0 {
+    2 * (@claps[0].at - @partner_claps[0]).abs() <= @partner.habits.period + @partner.habits.pull
+  }
+  claim if @claps.size > 0 and @partner_claps.size == 0 {
+    @claps[0].at <= @now and 0 < @partner.due - @claps[0].at < @claps[0].at - @partner.last
+  }
+
   // The partner hasn't heard any clap but those that the player has made.
   claim if @partner.heard is some(at) { at <= @now and @claps.any(clap => clap.at == at) }
 
@@ -76,6 +84,9 @@ pub fn Piece.advance(edit self, now: Int) {
   claim @now == now and @claps == old @claps and @course == old @course
   claim @partner.habits == old @partner.habits
   claim if old @ending is not none { @ending == old @ending }
+
+  // Time alone never gives the partner anything to answer.
+  claim @partner.heard == old @partner.heard
 
   while @ending is none and @partner.due <= now {
     @partner.clap()
