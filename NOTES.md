@@ -18,3 +18,19 @@
 6. Only the times of my claps decide a piece. A slow screen doesn't change the result.
 7. Every piece ends with a graph of my drift and offers a partner with different habits, and the
    claps that I'm still making don't wipe it away.
+
+## Other rules that a player would notice
+- The partner claps alone until the player joins in. The player's first clap is paired with the
+  partner's nearest, and both counts start there.
+- A partner that heeds a clap moves half way toward it, as far as its pull allows.
+- A clap outside the current stretch starts that hold again. A hold that's been passed stays passed,
+  and one that's been overshot has to be gone back for.
+- The gap doesn't wrap around. After a dropped or an extra clap, the marker is in the same place,
+  but nothing counts until the clap is made up.
+- A piece is lost when the player is three claps behind or four ahead. There's no time limit.
+- A piece stays on the screen for 1.5 s after it ends. Esc before the first clap goes back to the
+  welcome, with no graph.
+- The next partner is offered whether the piece was won or lost, and the first follows the last.
+- A lurch is a change of more than 0.15 beat in the gap from one clap to the next. A lap earns three
+  stars with none, two with one or two, and otherwise one. Lurches never cost the lap.
+- Ctrl-Z pauses a piece. Nothing is saved between runs.
