@@ -12,10 +12,15 @@ pub type App {
   // The time of the partner's latest clap that `take_sound` has seen.
   sounded: Int? = none,
 }
+  // The partner whose card is shown is the one who plays.
+  claim if @stage is :playing(member, piece) { cast.plays_in(member, piece) }
+  claim if @stage is :reviewing(member, piece) { cast.plays_in(member, piece) }
 
 pub fn App.new() -> App { App {} }
 
 pub fn App.start(edit self, member: Member, now: Int) {
+  claim @stage is :playing(chosen, piece) and chosen == member and piece.partner.last == now
+
   @stage = :playing(member, member.piece(now))
 }
 

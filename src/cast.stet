@@ -34,6 +34,9 @@ table score(member: Member) -> (List<Offset>, Margin) {
 const claps_per_hold = 4
 
 pub fn Member.habits(self) -> Habits {
+  claim result.period == @period and result.pull == @pull
+  claim result.reach == @reach and result.manner == @manner
+
   Habits { period: @period, pull: @pull, reach: @reach, manner: @manner }
 }
 
@@ -42,8 +45,15 @@ pub fn Member.holds(self) -> List<Hold> {
   offsets.map(offset => Hold { offset, margin, claps: claps_per_hold })
 }
 
+// Whether the piece has this member's habits and holding points.
+pub spec fn plays_in(member: Member, piece: Piece) -> Bool {
+  piece.partner.habits == member.habits() and piece.course.holds == member.holds()
+}
+
 pub fn Member.piece(self, start: Int) -> Piece {
   claim result.partner.habits.pull == @pull
+  claim plays_in(self, result) and result.partner.last == start and result.now == start
+  claim not result.has_begun() and result.ending is none
 
   Piece.new(@habits(), @holds(), start)
 }

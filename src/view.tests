@@ -58,6 +58,61 @@ test "the welcome states the partner's pull, and the arrows choose another" {
   expect seat.screen().contains("play with Fitz")
 }
 
+// What each partner's card says, as (name, pull, reach), in the order that they're offered.
+const cards: List<(Text, Int, Int)> = [
+  ("Ada", 12, 120),
+  ("Bram", 25, 170),
+  ("Cleo", 30, 240),
+  ("Dov", 32, 240),
+  ("Elsa", 35, 180),
+  ("Fitz", 40, 200),
+]
+
+// Whether the screen has the card at this position, and no other. The sidebar wraps it.
+fn Seat.shows_card(edit self, position: Size) -> Bool {
+  screen = @screen()
+  (name, pull, reach) = cards[position]
+  screen.count("Pulls up to") == 1
+    and screen.contains("│ {name}  ")
+    and screen.contains("Pulls up to {pull} ms a beat,")
+    and screen.contains("toward claps within {reach} ms.")
+}
+
+fn Seat.piece(self) -> Piece {
+  :playing(_, piece) = @app.stage else panic("no piece is being played")
+  piece
+}
+
+test "a partner has the same card before, during and after a piece" {
+  position = each(0..cards.size)
+  var seat = Seat.new()
+  seat.press(right.repeat(position))
+  expect seat.shows_card(position)
+  seat.press("\r ")
+  expect seat.shows_card(position)
+  seat.press(escape)
+  expect seat.screen().contains("You stopped before lapping {cards[position].0}.")
+  expect seat.shows_card((position + 1) % cards.size)
+  seat.press("r")
+  expect seat.shows_card(position)
+}
+
+test "a partner is tugged as far as its card says, and only from as far away" {
+  position = each(0..cards.size)
+  (_, pull, reach) = cards[position]
+  member = Member.all[position]
+  distance = each(reach, reach + 1)
+  var seat = Seat.new()
+  seat.press(right.repeat(position) + "\r")
+
+  // Dov heeds only late claps, and everyone else heeds early ones.
+  seat.wait(if member is :dov { distance } else { member.period - distance })
+  seat.press(" ")
+  partner = seat.piece().partner
+  tug = max(partner.stretch().abs(), partner.owed.abs())
+  expect tug == if distance == reach { pull } else { 0 }
+}
+
 test "Space claps at the time that it's pressed" {
   var seat = Seat.new()
   seat.wait(5000)
