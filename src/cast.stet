@@ -41,6 +41,9 @@ pub fn Member.habits(self) -> Habits {
 }
 
 pub fn Member.holds(self) -> List<Hold> {
+  // The screen promises four claps, and a lap takes more than starting together.
+  claim result.all(hold => hold.claps == 4) and result.any(hold => hold.offset > hold.margin)
+
   (offsets, margin) = score(self)
   offsets.map(offset => Hold { offset, margin, claps: claps_per_hold })
 }
@@ -61,6 +64,9 @@ pub fn Member.piece(self, start: Int) -> Piece {
 // After the last partner comes the first again.
 pub fn Member.next(self) -> Member {
   claim result.habits() != @habits()
+
+  // It isn't just the same partner at another tempo.
+  claim result.pull != @pull and (result.manner != @manner or result.reach != @reach)
 
   Member.all[(Int(self) + 1) % Member.all.size]
 }

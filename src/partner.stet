@@ -65,11 +65,26 @@ pub fn Partner.phase(self, at: Int) -> Int { 1000 * (at - @last) / (@due - @last
 // Makes the clap that's due, and begins the next beat.
 pub fn Partner.clap(edit self) {
   claim @last == old @due and @habits == old @habits and @heard == old @heard
+  claim @due == @last + @habits.period + old @owed and @owed == 0
 
   length = @habits.period + @owed
   @last = @due
   @due = @last + length
   @owed = 0
+}
+
+// Whether a clap that's this late, or early if negative, is close enough and on the right side.
+spec fn heeds(habits: Habits, late_by: Int) -> Bool {
+  if late_by < 0 {
+    habits.manner.heeds_early and -late_by <= habits.reach
+  } else {
+    habits.manner.heeds_late and late_by <= habits.reach
+  }
+}
+
+// A beat's stretch once the partner has gone half way to a clap, as far as its pull allows.
+spec fn given_way(stretch: Int, late_by: Int, pull: Int) -> Int {
+  max(-pull, min(stretch + late_by / 2, pull))
 }
 
 // Lets the partner hear a clap, which has to fall in its current beat.
@@ -92,6 +107,23 @@ pub fn Partner.hear(edit self, at: Int) {
   } else {
     @due <= old @due and @owed <= old @owed
   }
+
+  // A close clap that it heeds moves the beats that its manner says, and nothing else does.
+  spec late_by = if at - old @last <= old @due - at { at - old @last } else { at - old @due }
+  spec is_tugged = heeds(old @habits, late_by)
+  claim @due - @last - @habits.period
+    == if is_tugged and @habits.manner.this_beat {
+      given_way(old @due - @last - @habits.period, late_by, @habits.pull)
+    } else {
+      old @due - @last - @habits.period
+    }
+
+  claim @owed
+    == if is_tugged and @habits.manner.next_beat {
+      given_way(old @owed, late_by, @habits.pull)
+    } else {
+      old @owed
+    }
 
   lateness = @lateness(at)
   if lateness.abs() > @habits.reach { return }
