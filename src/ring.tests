@@ -1,4 +1,6 @@
 import ./cast { Member }
+import ./holds { Hold }
+import ./players { Player }
 
 // Ada's piece at `now`, after these claps. She claps every 750 ms from 0.
 fn ring_at(now: Int, claps: [Int]) -> Frame {
@@ -40,4 +42,115 @@ test "the current hold stands out, and turns green once it's passed" {
   passed = ring_at(3000, [750, 1500, 2250, 3000]).runs()
   expect passed[1].any(run => run.style == inks.done)
   expect passed[18].any(run => run.style == inks.goal)
+}
+
+// The tests below read a large ring as a player would, by where its cells lie around the center. A
+// place is in thousandths of a turn, counterclockwise from the top.
+
+// About how much of the ring one cell covers.
+const slack = 8
+
+const pink = Style { color: :magenta, dim: true }
+
+fn large_ring(piece: Piece) -> Frame {
+  var frame = Frame.new((100, 50))
+  draw(edit frame, piece, "")
+  frame
+}
+
+fn is_dots(glyph: Char) -> Bool { glyph is '⠁'..='⣿' }
+
+// The places of the cells that have this style and such a glyph, each within half a turn of `near`.
+fn places(frame: Frame, style: Style, near: Int, is_wanted: fn(Char) -> Bool) -> List<Int> {
+  var found = List<Int>()
+  for row, runs in frame.runs() {
+    var column = 0
+    for run in runs {
+      for glyph in run.text.chars {
+        if run.style == style and is_wanted(glyph) {
+          (left, up) = (99.5 - F64(2 * column), 98.5 - F64(4 * row))
+          place = (left.atan2(up) * 1000.0 / tau).round().to_int_clamped(-500, 500)
+          found.push(near + (place - near + 500).floor_mod(1000) - 500)
+        }
+
+        column += 1
+      }
+    }
+  }
+
+  found
+}
+
+// Whether the dots in this style run from one place to the other, and are nowhere else.
+fn spans(frame: Frame, style: Style, from: Int, to: Int) -> Bool {
+  found = places(frame, style, (from + to) / 2, is_dots)
+  found.min() is some(first)
+    and (first - from).abs() <= slack
+    and found.max() is some(last)
+    and (last - to).abs() <= slack
+}
+
+// The piece once a steady player has passed this many of its holds.
+fn after_holds(member: Member, count: Size) -> Piece {
+  var piece = member.piece(0), player = Player.new(1, 0.0)
+  for _ in 0..300 {
+    if piece.course.passed.size < count { piece.clap(player.next_clap(piece)) }
+  }
+
+  piece
+}
+
+test "the yellow stretch and its number are where the next hold is" {
+  member = each(Member.all)
+  index = each(0..member.holds().size)
+  Hold { offset, margin, .. } = member.holds()[index]
+  frame = large_ring(after_holds(member, index))
+  expect spans(frame, inks.goal, offset - margin, offset + margin)
+
+  if index > 0 {
+    labels = places(frame, inks.goal, offset, glyph => glyph.to_digit(10) == index)
+    expect labels.size == 1 and (labels[0] - offset).abs() <= slack
+  }
+}
+
+test "once every hold is passed, the yellow stretch is the 50 ms on each side of the top" {
+  member = each(Member.all)
+  frame = large_ring(after_holds(member, member.holds().size))
+  expect spans(frame, inks.goal, -50_000 / member.period, 50_000 / member.period)
+}
+
+test "the hand turns clockwise once in a beat, and a clap lands where it points" {
+  member = each(Member.all)
+  tenths = each(0..10)
+  var piece = member.piece(0)
+  piece.advance(member.period + member.period * tenths / 10)
+  hand = -100 * tenths
+  expect spans(large_ring(piece), inks.strong, hand, hand)
+
+  // A clap that tugs the partner changes the length of the beat that it's measured by.
+  piece.clap(piece.now)
+  landed = places(large_ring(piece), lit(inks.player), hand, glyph => glyph == '●')
+  shift = piece.partner.stretch().abs() * 1000 / (member.period - member.pull)
+  expect landed.size == 1 and (landed[0] - hand).abs() <= slack + shift
+}
+
+test "the pink arc covers the places where a clap tugs the partner, and no others" {
+  member = each(Member.all)
+  var tugging: List<Int> = [0]
+  for lateness in -member.period / 2..member.period / 2 {
+    var piece = member.piece(0)
+    piece.clap(member.period + lateness)
+    if piece.claps[0].has_tugged { tugging.push(-lateness * 1000 / member.period) }
+  }
+
+  tugging.sort()
+  expect spans(large_ring(member.piece(0)), pink, tugging[0], tugging[tugging.size - 1])
+}
+
+test "the player's trail runs from the top to their marker" {
+  var piece = Member.ada.piece(0)
+  for at in [750, 1275] { piece.clap(at) }
+
+  // The opening hold's stretch covers its first part.
+  expect spans(large_ring(piece), inks.player, 90, 300)
 }
