@@ -16,6 +16,9 @@ pub type App {
   claim if @stage is :playing(member, piece) { cast.plays_in(member, piece) }
   claim if @stage is :reviewing(member, piece) { cast.plays_in(member, piece) }
 
+  // The results are of a piece that's over, and that has a drift to draw.
+  claim if @stage is :reviewing(_, piece) { piece.ending is not none and piece.has_begun() }
+
 pub fn App.new() -> App { App {} }
 
 pub fn App.start(edit self, member: Member, now: Int) {
@@ -47,6 +50,20 @@ pub fn App.clap(edit self, now: Int) {
 // Leaves the piece for its results, and offers the next partner. If the player never joined in,
 // there's nothing to review.
 pub fn App.finish(edit self, now: Int) {
+  claim if old @stage is :playing(member, played) and played.has_begun() {
+    @up_next == member.next()
+      and @stage is :reviewing(reviewed, piece)
+      and reviewed == member
+      and piece.claps == played.claps
+      and piece.course == played.course
+      and if played.ending is not none {
+        piece.ending == played.ending
+      } else {
+        // Stopping takes no clap from the partner, so it can't cost a lap or escape a loss.
+        piece.ending != :stopped or now < piece.partner.due
+      }
+  }
+
   :playing(member, played) = @stage else return
   var piece = copy played
   piece.advance(now)

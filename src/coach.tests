@@ -41,3 +41,26 @@ test "advice stays up after the partner's next clap" {
   piece.advance(3300)
   expect advise(piece) == :break_free
 }
+
+fn lurches_in(gaps: [Int]) -> Size {
+  var course = Course.new([])
+  for gap in gaps { course.record(gap) }
+  count_lurches(course)
+}
+
+// A lurch is a change of more than 0.15 beat, in either direction.
+test lurches_in {
+  []                 => 0
+  [400]              => 0
+  [0, 150, 300, 150] => 0
+  [0, 151]           => 1
+  [0, -151]          => 1
+  [0, 151, 151, 0]   => 2
+}
+
+test stars {
+  0 => "★★★"
+  1 => "★★☆"
+  2 => "★★☆"
+  3 => "★☆☆"
+}

@@ -143,6 +143,47 @@ test "a piece that's lost has results too, and can be tried again" {
   expect seat.app.stage is :playing(:ada, piece) and not piece.has_begun()
 }
 
+test "a piece stays on the screen for 1.5 s after it ends, whatever claps follow" {
+  var seat = Seat.new()
+  seat.press("\r")
+  seat.play()
+  for _ in 0..2 {
+    seat.wait(700)
+    seat.press(" ")
+  }
+
+  seat.wait(99)
+  expect seat.app.stage is :playing(_, _) and seat.screen().contains("You lapped Ada!")
+  seat.wait(1)
+  expect seat.app.stage is :reviewing(_, _)
+}
+
+test "however a piece ends, its graph stays up while the player claps on" {
+  ending = each(Ending.all)
+  var seat = Seat.new()
+  seat.press("\r")
+  match ending {
+    :lapped => seat.play()
+    :left_behind => {
+      seat.press(" ")
+      seat.wait(2250)
+    }
+    :ran_away => seat.press("     ")
+    :stopped => seat.press(" " + escape)
+  }
+
+  seat.wait(1500)
+  results = seat.screen()
+  expect seat.app.stage is :reviewing(:ada, piece) and piece.ending == ending
+  expect results.contains(words.verdict(ending, :ada)) and results.contains("1.00 ┤")
+  expect seat.shows_card(1)
+  for _ in 0..5 {
+    seat.wait(700)
+    seat.press(" ")
+    expect seat.screen() == results
+  }
+}
+
 test "Esc stops a piece, or goes back if it hasn't begun" {
   var seat = Seat.new()
   seat.press("\r")
@@ -151,6 +192,12 @@ test "Esc stops a piece, or goes back if it hasn't begun" {
   seat.press("\r ")
   seat.press(escape)
   expect seat.screen().contains("You stopped before lapping Ada.")
+}
+
+test "running away is called that" {
+  var seat = Seat.new()
+  seat.press("\r     ")
+  expect seat.screen().contains("You ran too far ahead of Ada.")
 }
 
 test "the sidebar shows the counts, the holds so far and the partner's tug" {
