@@ -15,7 +15,9 @@
 3. I only get a lap when I've made exactly one more clap than my partner, and we clap together.
 4. I only get a lap when I've held every holding point, in order, for all of its claps.
 5. When I've earned a holding point or a lap, I get it.
-6. Only the times of my claps decide a piece. A slow screen doesn't change the result.
+6. Only the times of my claps decide a piece. A slow screen doesn't change the result. The limit
+   is that a clap is timed when the program reads it: it can wait the few milliseconds that a frame
+   takes to work out, and a delay on the way in, as over a slow link, makes it that much later.
 7. Every piece ends with a graph of my drift and offers a partner with different habits, and the
    claps that I'm still making don't wipe it away.
 
@@ -33,4 +35,5 @@
 - The next partner is offered whether the piece was won or lost, and the first follows the last.
 - A lurch is a change of more than 0.15 beat in the gap from one clap to the next. A lap earns three
   stars with none, two with one or two, and otherwise one. Lurches never cost the lap.
+- While the terminal is behind, frames are skipped, and the partner's claps in that time ring as one.
 - Ctrl-Z pauses a piece. Nothing is saved between runs.

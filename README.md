@@ -30,6 +30,15 @@ one only chases, one only drags, one answers a beat late, and one answers twice.
 | m | Turn the bell off or on |
 | q | Quit |
 
+## On a slow terminal
+A terminal that's slow to take output, or stops taking it, doesn't change when your claps count. Two
+limits remain.
+- A piece writes about 35 KB a second at 80 by 24, and more on a larger screen. A terminal that takes
+  less skips frames, and shows the ring and rings the bell late, by whatever it has buffered. Your
+  partner doesn't wait for it.
+- A clap is timed when the program reads it. That can be a few milliseconds late, while a frame is
+  worked out. A busy machine, or a link that holds up your keys, makes it later still.
+
 ## What's proved
 These hold for any claps at any times, given the times that the screen passes to the rules.
 - No beat of the partner's differs from its own pulse by more than its pull.

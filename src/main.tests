@@ -1,7 +1,11 @@
 // These tests run the real main on a fake terminal. Time is simulated, so waiting takes no time.
+import sim
 import sockets { FakeSignals }
 import system { FakeEnv, FakeLog, FakeStdin, FakeStdout }
 import unix { FakeTerminal }
+import ./cast { Member }
+import ./players { Player }
+import ./terminals { SlowTerminal }
 
 with Env = FakeEnv.new(),
   Log = FakeLog.new(),
@@ -65,4 +69,90 @@ test "the terminal is put back after SIGTERM" {
 test "it says so if there's no terminal" {
   Terminal.attached = false
   expect main() == 1 and Log.lines.any(line => line.contains("can't use the terminal"))
+}
+
+fn press_at(ms: Int, keys: Str) { Stdin.after(Duration.from_ms(ms), keys) }
+
+test "a terminal that stalls doesn't move a clap"
+    with Stdout = SlowTerminal { stall: (3350, 4150) } {
+  run_as_written()
+  press_at(1000, "\r")
+  for at in [1750, 2500, 3250, 4000] { press_at(at, " ") }
+  press_at(4500, "q")
+  expect main() == 0
+  screen = Stdout.screen_at(4500)
+  expect screen.contains("0.00 beat") and screen.contains("Start together  ● ● ● ●")
+}
+
+// The claps of a player who laps this member, in a piece that starts at 1 s.
+fn winning_claps(member: Member) -> List<Int> {
+  var piece = member.piece(1000), player = Player.new(1, 15.0)
+  player.play(edit piece)
+  piece.claps.map(clap => clap.at)
+}
+
+// The results of these claps, in a game that drew no frames until it was over.
+fn results_of(member: Member, claps: [Int]) -> Text {
+  var app = App.new(), session = ui.Session.new((80, 24))
+  app.start(member, 1000)
+  for at in claps { app.clap(at) }
+  app.finish(600_000)
+  session.render((edit provider) => with ui.View = edit provider { view.show(edit app) }).text()
+}
+
+test "a slow terminal ends with the same lap and the same graph" with Stdout = SlowTerminal {} {
+  run_as_written()
+  (member, bytes_per_second, stall) = each(
+    (Member.cleo, 10_000, (0, 0)),
+    (Member.dov, 10_000, (0, 0)),
+    (Member.elsa, 10_000, (0, 0)),
+    (Member.bram, 1000, (0, 0)),
+    (Member.fitz, 10_000, (3000, 12_000)),
+    (Member.ada, 10_000, (500, 200_000)),
+  )
+
+  (Stdout.bytes_per_second, Stdout.stall) = (bytes_per_second, stall)
+  claps = winning_claps(member)
+  press_at(1000, "\x1b[C".repeat(Int(member)) + "\r")
+  for at in claps { press_at(at, " ") }
+  press_at(600_000, "q")
+  expect main() == 0
+  expect Stdout.screen_at(600_000).contains("You lapped {member.title}!")
+  expect Stdout.screen_at(600_000) == results_of(member, claps)
+}
+
+test "frames and bells don't pile up while the terminal is stalled"
+    with Stdout = SlowTerminal { stall: (1100, 11_000) } {
+  run_as_written()
+  sim.set_max_delay(0ms)
+  press_at(1000, "\r")
+  press_at(12_000, "q")
+  expect main() == 0
+
+  // Ada's 13 claps during the stall ring as one, and her next, at 11.5 s, is on time.
+  caught_up = Stdout.output(1100, 11_050)
+  expect caught_up.size < 5000 and caught_up.count(byte => byte == 7) == 1
+  expect Stdout.output(11_500, 11_501).has(7)
+}
+
+test "a stalled terminal is put back too" with Stdout = SlowTerminal { stall: (1100, 3000) } {
+  run_as_written()
+  press_at(1000, "\r")
+  if each(false, true) { press_at(2000, "q") } else { Signals.after(2s, :term) }
+  _ = main()
+  expect Terminal.mode is :normal and Stdout.screen_at(10_000).is_blank()
+  expect Stdout.output(3000, 10_000).contains("\x1b[?25h")  // This shows the cursor.
+}
+
+test "Ctrl-Z hands over a clean terminal, even a stalled one"
+    with Stdout = SlowTerminal { stall: (1100, 3000) } {
+  run_as_written()
+  press_at(1000, "\r")
+  press_at(2000, "\x1a")
+  press_at(4000, "q")
+  expect main() == 0
+
+  // The view turns the cursor back on before the alternate screen is left.
+  (before, after) = Stdout.output(3000, 4000).cut_bytes("\x1b[?1049l")
+  expect after is not none and before.contains("\x1b[?25h")
 }

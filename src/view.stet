@@ -28,21 +28,22 @@ const method =
     + "arc, it tugs your partner after you."
 
 // This runs again after every key or timer, so it changes the state only inside a handler.
-pub fn show(edit app: App) {
+// `is_screen_behind` says that the terminal has yet to take an earlier frame.
+pub fn show(edit app: App, is_screen_behind: Bool = false) {
   ui.column(height: :fill, padding: (1, 0), () => match app.stage {
     :welcome => welcome(app.up_next)
     :playing(member, piece) => performance(member, piece)
     :reviewing(member, piece) => review(member, piece, app.up_next)
   })
 
-  handle_events(edit app, ui.elapsed().ms())
+  handle_events(edit app, ui.elapsed().ms(), is_screen_behind)
   ui.key_help()
 }
 
-fn handle_events(edit app: App, now: Int) {
+fn handle_events(edit app: App, now: Int, is_screen_behind: Bool) {
   match app.stage {
     :welcome => choose_partner(edit app, now)
-    :playing(_, piece) => play(edit app, piece, now)
+    :playing(_, piece) => play(edit app, piece, now, is_screen_behind)
     // Space does nothing here, since the player may still be clapping.
     :reviewing(member, _) => {
       choose_partner(edit app, now)
@@ -63,11 +64,19 @@ fn choose_partner(edit app: App, now: Int) {
   if ui.is_pressed(:right, help: "other partners") { app.offer(app.up_next.next()) }
 }
 
-fn play(edit app: App, piece: Piece, now: Int) {
+fn play(edit app: App, piece: Piece, now: Int, is_screen_behind: Bool) {
   // The wait is cut short for the partner's next clap, so that it's shown on time.
   is_over = piece.ending is not none
-  wait = if is_over { frame_ms } else { min(frame_ms, piece.partner.due - piece.now) }
-  if ui.after("frame {piece.now}", Duration.from_ms(wait)) { app.advance(now) }
+  wait = if is_over or is_screen_behind {
+    frame_ms
+  } else {
+    min(frame_ms, piece.partner.due - piece.now)
+  }
+
+  // Frames are skipped while the screen is behind, so that they don't pile up.
+  if ui.every("frame {piece.now}", Duration.from_ms(wait)) and not is_screen_behind {
+    app.advance(now)
+  }
 
   if ui.is_pressed(:char(' '), help: "clap") { app.clap(now) }
   if ui.is_pressed(:escape, help: "stop") { app.finish(now) }

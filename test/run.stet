@@ -1,6 +1,6 @@
 // Types into the built program, PROGRAM, on a terminal of its own, and checks what it draws.
 //
-// Keep this to starting, a key or two and quitting. Test whole screens with a ui.Session.
+// Keep this to what only a real terminal and clock can show. Test whole screens with a ui.Session.
 import exec
 import net
 import settings
@@ -35,6 +35,17 @@ fn main() {
   terminal.add("\r ".bytes)
   wait_for(terminal, edit screen, "Ada carried on without you.  1 clap to 4")
   wait_for(terminal, edit screen, "play with Bram")
+
+  // For six seconds nothing is read, which fills the terminal's buffer. If the claps had to wait
+  // for it, Ada would carry on without the player. src/main.tests checks their exact times.
+  terminal.add("r ".bytes)
+  for _ in 0..8 {
+    _ = tasks.sleep(750ms)
+    terminal.add(" ".bytes)
+  }
+
+  terminal.add("\x1b".bytes)
+  wait_for(terminal, edit screen, "You stopped before lapping Ada.  9 claps")
   terminal.add("q".bytes)
 
   // Read to the end, since it can't end while the terminal's buffer is full.
