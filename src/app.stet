@@ -44,6 +44,9 @@ pub fn App.advance(edit self, now: Int) {
 }
 
 pub fn App.clap(edit self, now: Int) {
+  // Outside a piece, a clap does nothing, so it can't dismiss the results.
+  claim if old @stage is not :playing(_, _) { identical(self, old self) }
+
   if edit @stage is :playing(_, piece) { piece.clap(now) }
 }
 

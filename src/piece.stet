@@ -34,6 +34,8 @@ pub type Piece {
   pub readonly ending: Ending? = none,
 }
   claim (@ending == :lapped) == is_lap(@claps, @partner_claps, @course)
+  claim (@ending == :left_behind) == (@partner_claps.size - @claps.size >= 3)
+  claim (@ending == :ran_away) == (@claps.size - @partner_claps.size >= 4)
   claim @course.gaps.size == @claps.size
   claim if @ending is none { @partner.last <= @now < @partner.due }
 
@@ -83,7 +85,8 @@ pub fn Piece.advance(edit self, now: Int) {
   require now >= @now
   claim @now == now and @claps == old @claps and @course == old @course
   claim @partner.habits == old @partner.habits
-  claim if old @ending is not none { @ending == old @ending }
+  claim if old @ending is not none { @ending == old @ending } else { @ending != :stopped }
+  claim if now < old @partner.due { @ending == old @ending }
 
   // Time alone never gives the partner anything to answer.
   claim @partner.heard == old @partner.heard
@@ -102,7 +105,7 @@ pub fn Piece.advance(edit self, now: Int) {
 pub fn Piece.clap(edit self, at: Int) {
   require at >= @now
   claim @partner.habits == old @partner.habits and @course.holds == old @course.holds
-  claim if old @ending is not none { @ending == old @ending }
+  claim if old @ending is not none { @ending == old @ending } else { @ending != :stopped }
 
   // A clap counts once, unless the piece was over before it. Its gap is the lead in claps, less
   // the part of its beat that the partner has been through.
@@ -115,6 +118,13 @@ pub fn Piece.clap(edit self, at: Int) {
             - 1000 * (at - @partner.last) / (@partner.due - @partner.last),
         ]
   }
+
+  // A clap is lost only to a piece that the partner's own claps had ended, and earlier ones stay.
+  claim if old @ending is none and @claps == old @claps {
+    @ending is not none and old @partner.due <= at
+  }
+
+  claim @claps[..old @claps.size] == old @claps
 
   @advance(at)
   if @ending is not none { return }
