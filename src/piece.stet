@@ -1,4 +1,6 @@
 // One piece: both performers' claps, and how it ends. Times are in milliseconds.
+part frames
+
 import ./holds { Course, Hold, whole_beat }
 import ./partner { Habits, Partner }
 
@@ -91,7 +93,12 @@ pub fn Piece.advance(edit self, now: Int) {
   // Time alone never gives the partner anything to answer.
   claim @partner.heard == old @partner.heard
 
+  // The partner's claps follow from the piece and the time, which frames.stet builds on.
+  claim pulse_of(self) == pulse_at(pulse_of(old self), old self, now)
+
   while @ending is none and @partner.due <= now {
+    invariant pulse_at(pulse_of(self), old self, now) == pulse_at(pulse_of(old self), old self, now)
+
     @partner.clap()
     @now = @partner.last
     if not @claps.is_empty() { @partner_claps.push(@partner.last) }
