@@ -35,3 +35,19 @@ test "holds and tugs are told from drifting by their colors" {
 test "a single clap can be drawn, at any size" {
   expect graph_of([100], (each(0, 7, 8, 80), each(0, 2, 3, 24))) succeeds
 }
+
+test "each part of the line has the color of the clap that it leads to" {
+  var piece = Member.ada.piece(0)
+  for at in [0, 750, 1500, 2250, 2940, 3500] { piece.clap(at) }
+  styles = List.filled_by(piece.claps.size, index => style_of(piece, index))
+  expect styles == [inks.player, inks.done, inks.done, inks.done, inks.partner, inks.player]
+}
+
+test "an extra clap shows above a whole lap" {
+  lines = graph_of([0, 375, 500, 750], (27, 7)).text().lines()
+  expect lines[2].starts_with(" 1.00") and lines[0].char_count() == 27
+}
+
+test "the graph starts at the player's first clap, however long they listened" {
+  expect graph_of([7500, 8063, 8625], (27, 7)).text() == graph_of([0, 563, 1125], (27, 7)).text()
+}

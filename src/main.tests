@@ -135,24 +135,40 @@ test "frames and bells don't pile up while the terminal is stalled"
   expect Stdout.output(11_500, 11_501).has(7)
 }
 
+// The frame that m made was sent before the alternate screen was left, and the cursor was shown.
+fn expect_clean_exit(output: [u8]) {
+  (before, after) = output.cut_bytes("\x1b[?1049l")
+  expect after is not none and before.contains("unmute") and before.contains("\x1b[?25h")
+}
+
 test "a stalled terminal is put back too" with Stdout = SlowTerminal { stall: (1100, 3000) } {
   run_as_written()
   press_at(1000, "\r")
+  press_at(1500, "m")
   if each(false, true) { press_at(2000, "q") } else { Signals.after(2s, :term) }
   _ = main()
   expect Terminal.mode is :normal and Stdout.screen_at(10_000).is_blank()
-  expect Stdout.output(3000, 10_000).contains("\x1b[?25h")  // This shows the cursor.
+  expect_clean_exit(Stdout.output(3000, 10_000))
 }
 
 test "Ctrl-Z hands over a clean terminal, even a stalled one"
     with Stdout = SlowTerminal { stall: (1100, 3000) } {
   run_as_written()
   press_at(1000, "\r")
+  press_at(1500, "m")
   press_at(2000, "\x1a")
   press_at(4000, "q")
   expect main() == 0
+  expect_clean_exit(Stdout.output(3000, 4000))
+}
 
-  // The view turns the cursor back on before the alternate screen is left.
-  (before, after) = Stdout.output(3000, 4000).cut_bytes("\x1b[?1049l")
-  expect after is not none and before.contains("\x1b[?25h")
+test "the bell rings at the partner's clap, and not at the next frame"
+    with Stdout = SlowTerminal {} {
+  run_as_written()
+  sim.set_max_delay(0ms)
+  press_at(1000, "\r")
+  press_at(3400, "q")
+  expect main() == 0
+  rung = Stdout.taken.filter(((_, data)) => data.has(7)).map(((at, _)) => at)
+  expect rung == [1000, 1750, 2500, 3250]
 }

@@ -58,22 +58,23 @@ test "the welcome states the partner's pull, and the arrows choose another" {
   expect seat.screen().contains("play with Fitz")
 }
 
-// What each partner's card says, as (name, pull, reach), in the order that they're offered.
-const cards: List<(Text, Int, Int)> = [
-  ("Ada", 12, 120),
-  ("Bram", 25, 170),
-  ("Cleo", 30, 240),
-  ("Dov", 32, 240),
-  ("Elsa", 35, 180),
-  ("Fitz", 40, 200),
+// What each partner's card says, in the order that they're offered: their name, how their
+// description begins, their pull and their reach.
+const cards: List<(Text, Text, Int, Int)> = [
+  ("Ada", "Steady", 12, 120),
+  ("Bram", "Eager to agree", 25, 170),
+  ("Cleo", "Chases you", 30, 240),
+  ("Dov", "Lets you go", 32, 240),
+  ("Elsa", "Thinks it over", 35, 180),
+  ("Fitz", "Answers every", 40, 200),
 ]
 
 // Whether the screen has the card at this position, and no other. The sidebar wraps it.
 fn Seat.shows_card(edit self, position: Size) -> Bool {
   screen = @screen()
-  (name, pull, reach) = cards[position]
+  (name, description, pull, reach) = cards[position]
   screen.count("Pulls up to") == 1
-    and screen.contains("│ {name}  ")
+    and screen.contains("│ {name}  {description}")
     and screen.contains("Pulls up to {pull} ms a beat,")
     and screen.contains("toward claps within {reach} ms.")
 }
@@ -99,7 +100,7 @@ test "a partner has the same card before, during and after a piece" {
 
 test "a partner is tugged as far as its card says, and only from as far away" {
   position = each(0..cards.size)
-  (_, pull, reach) = cards[position]
+  (_, _, pull, reach) = cards[position]
   member = Member.all[position]
   distance = each(reach, reach + 1)
   var seat = Seat.new()
@@ -208,6 +209,15 @@ test "the sidebar shows the counts, the holds so far and the partner's tug" {
   screen = seat.screen()
   expect screen.contains("Claps: you 2, Ada 2") and screen.contains("Start together  ● ● ○ ○")
   expect screen.contains("Waiting  █████████. 10 ms")
+}
+
+test "the ring and the sidebar name the partner who plays, and list their holds" {
+  var seat = Seat.new()
+  seat.press(right + "\r ")
+  seat.wait(1500)
+  screen = seat.screen()
+  expect screen.contains("You    Bram") and screen.contains("Claps: you 1, Bram 3")
+  expect screen.contains("1 Hold 0.33") and screen.contains("2 Hold 0.67")
 }
 
 test "the player is told when to join, and when they've dropped a clap" {
