@@ -40,24 +40,41 @@ limits remain.
   worked out. A busy machine, or a link that holds up your keys, makes it later still.
 
 ## What's proved
-These hold for any claps at any times, given the times that the screen passes to the rules.
+These hold for any claps at any times, given the times that the screen passes to the rules. The
+proofs stop there, and say nothing of the clock, the keys or what's drawn.
+- A piece is played with the habits and holding points of the partner that it was started with, and
+  its results are under that partner's name.
 - No beat of the partner's differs from its own pulse by more than its pull.
 - The partner is off its pulse only if you've already made a clap within its reach, during this beat
   or at most one long beat before it. It never moves away from your clap, or claps before the clap
   that it's answering.
+- When the partner hears a close clap that it heeds, it goes half way to it, as far as its pull
+  allows, in the beats that its manner says. That it hears each of your claps is only tested.
 - A piece ends in a lap exactly when you've made one more clap than the partner, your latest claps
   are within 50 ms of each other, and you've passed every holding point in order. The counts start
   from a pair of claps that are at most half a beat apart.
 - A holding point is passed only by a full run of claps in its stretch, after the one before it was
   passed. Every clap in the current stretch counts.
+- A piece is lost exactly when you're three claps behind or four ahead.
+- A piece comes out the same however often it's brought up to date for a frame.
+- When you leave a piece that you've joined, its results have all of your claps, and it isn't
+  stopped with one of the partner's still due. The partner on offer then has a different pull, and a
+  different manner or reach.
+- A clap doesn't dismiss the results. What each key does is only tested.
 
 ## What's only tested
-That the partner does give way, and how each one does. That a player with ordinary timing can lap
-all six, and that a slow screen doesn't change how claps at given times are judged. The other ways
-that a piece ends, the timing of keys, the ring, the graph, the advice, the stars and the bell.
+- That each card gives the numbers that its partner plays by, that each partner does what its
+  description says, and that a player with ordinary timing can lap all six.
+- That the ring's stretches, hand, marker and pink arc are where the rules put them.
+- That every ending leads to a graph, and what that shows. The pause before it, the advice, the
+  stars and the bell.
+- The timing of keys, and that a slow or stalled terminal doesn't change it. That's tested to the
+  millisecond on a simulated terminal, and coarsely on a real one.
 
 That time never runs backward in a piece is checked on every call.
 
 ## The code
 The rules are in src/partner.stet, src/holds.stet and src/piece.stet, which know nothing of the
-screen. The six partners are a table in src/cast.stet. src/view.stet has the screens and the keys.
+screen, and src/frames.stet proves that frames don't affect them. The six partners are a table in
+src/cast.stet. src/view.stet has the screens and the keys, and src/outbox.stet keeps a slow terminal
+from holding those up.
