@@ -42,8 +42,7 @@ limits remain.
 ## What's proved
 These hold for any claps at any times, given the times that the screen passes to the rules. The
 proofs stop there, and say nothing of the clock, the keys or what's drawn.
-- A piece is played with the habits and holding points of the partner that it was started with, and
-  its results are under that partner's name.
+- A piece is played with the habits and holding points of the partner that it was started with.
 - No beat of the partner's differs from its own pulse by more than its pull.
 - The partner is off its pulse only if you've already made a clap within its reach, during this beat
   or at most one long beat before it. It never moves away from your clap, or claps before the clap
@@ -71,7 +70,8 @@ proofs stop there, and say nothing of the clock, the keys or what's drawn.
 - The timing of keys, and that a slow or stalled terminal doesn't change it. That's tested to the
   millisecond on a simulated terminal, and coarsely on a real one.
 
-That time never runs backward in a piece is checked on every call.
+That time never runs backward in a piece is checked on every call. That Ctrl-Z pauses a piece has
+only been tried by hand.
 
 ## The code
 The rules are in src/partner.stet, src/holds.stet and src/piece.stet, which know nothing of the
