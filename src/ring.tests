@@ -134,6 +134,17 @@ test "the hand turns clockwise once in a beat, and a clap lands where it points"
   expect landed.size == 1 and (landed[0] - hand).abs() <= slack + shift
 }
 
+test "a clap counts if the hand is in the yellow stretch, even a clap that tugs the partner" {
+  // Fitz's second stretch, from 140 to 260, is within his reach.
+  var piece = Member.fitz.piece(0)
+  for at in [0, 600, 1200, 1800] { piece.clap(at) }
+  piece.advance(2290)
+  hand = places(large_ring(piece), inks.strong, 200, is_dots)
+  is_in_stretch = hand.all(place => 140 <= place <= 260)
+  piece.clap(2290)
+  expect not hand.is_empty() and is_in_stretch == (piece.course.streak == 1)
+}
+
 test "the pink arc covers the places where a clap tugs the partner, and no others" {
   member = each(Member.all)
   var tugging: List<Int> = [0]
