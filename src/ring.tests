@@ -119,19 +119,40 @@ test "once every hold is passed, the yellow stretch is the 50 ms on each side of
   expect spans(frame, inks.goal, -50_000 / member.period, 50_000 / member.period)
 }
 
-test "the hand turns clockwise once in a beat, and a clap lands where it points" {
+test "the hand turns clockwise once in a beat" {
   member = each(Member.all)
   tenths = each(0..10)
   var piece = member.piece(0)
   piece.advance(member.period + member.period * tenths / 10)
-  hand = -100 * tenths
-  expect spans(large_ring(piece), inks.strong, hand, hand)
+  frame = large_ring(piece)
 
-  // A clap that tugs the partner changes the length of the beat that it's measured by.
+  // Where a clap would tug the partner, it lands somewhere else, which the next test covers.
   piece.clap(piece.now)
-  landed = places(large_ring(piece), lit(inks.player), hand, glyph => glyph == '●')
-  shift = piece.partner.stretch().abs() * 1000 / (member.period - member.pull)
-  expect landed.size == 1 and (landed[0] - hand).abs() <= slack + shift
+  if piece.partner.stretch() == 0 {
+    expect spans(frame, inks.strong, -100 * tenths, -100 * tenths)
+  }
+}
+
+type Pause = Int where 0 <= it <= 1000
+type Pauses = List<Pause> where it.size <= 2
+
+// The piece after a clap at the end of each pause. Two claps are too few to end it.
+fn after_pauses(member: Member, pauses: Pauses) -> Piece {
+  var piece = member.piece(0)
+  for pause in pauses { piece.clap(piece.now + pause) }
+  piece
+}
+
+test "a clap lands where the hand points" (member: Member, pauses: Pauses, wait: Pause) {
+  var piece = after_pauses(member, pauses)
+  piece.advance(piece.now + wait)
+  frame = large_ring(piece)
+  piece.clap(piece.now)
+
+  gap = piece.course.gaps[pauses.size]
+  expect spans(frame, inks.strong, gap, gap)
+  landed = places(large_ring(piece), lit(inks.player), gap, glyph => glyph == '●')
+  expect landed.size == 1 and (landed[0] - gap).abs() <= slack
 }
 
 test "a clap counts if the hand is in the yellow stretch, even a clap that tugs the partner" {
@@ -147,15 +168,21 @@ test "a clap counts if the hand is in the yellow stretch, even a clap that tugs 
 
 test "the pink arc covers the places where a clap tugs the partner, and no others" {
   member = each(Member.all)
+
+  // A partner who answers late begins the beat after a close clap already hurrying or waiting.
+  var start = after_pauses(member, [member.period + each(0, -100, 100)])
+  start.advance(start.partner.due)
+  length = start.partner.due - start.now
+
   var tugging: List<Int> = [0]
-  for lateness in -member.period / 2..member.period / 2 {
-    var piece = member.piece(0)
-    piece.clap(member.period + lateness)
-    if piece.claps[0].has_tugged { tugging.push(-lateness * 1000 / member.period) }
+  for lateness in -length / 2..length / 2 {
+    var piece = copy start
+    piece.clap(start.now + lateness.floor_mod(length))
+    if piece.claps[1].has_tugged { tugging.push(-lateness * 1000 / length) }
   }
 
   tugging.sort()
-  expect spans(large_ring(member.piece(0)), pink, tugging[0], tugging[tugging.size - 1])
+  expect spans(large_ring(start), pink, tugging[0], tugging[tugging.size - 1])
 }
 
 test "the player's trail runs from the top to their marker" {
