@@ -25,6 +25,8 @@
 - The partner claps alone until the player joins in. The player's first clap is paired with the
   partner's nearest, and both counts start there.
 - A partner that heeds a clap moves half way toward it, as far as its pull allows.
+- A clap's gap is measured in the partner's beat as that clap leaves it. The hand shows where a clap
+  would land, so it skips a little at the edge of the pink arc.
 - A clap outside the current stretch starts that hold again. A hold that's been passed stays passed,
   and one that's been overshot has to be gone back for.
 - The gap doesn't wrap around. After a dropped or an extra clap, the marker is in the same place,

@@ -62,6 +62,15 @@ pub fn Partner.lateness(self, at: Int) -> Int {
 // How far through the current beat `at` is, in thousandths.
 pub fn Partner.phase(self, at: Int) -> Int { 1000 * (at - @last) / (@due - @last) }
 
+// The phase of a clap at `at`, in the beat as it would be once the partner had heard that clap.
+pub fn Partner.phase_if_heard(self, at: Int) -> Int {
+  require @last <= at < @due
+
+  var tugged = copy self
+  tugged.hear(at)
+  tugged.phase(at)
+}
+
 // Makes the clap that's due, and begins the next beat.
 pub fn Partner.clap(edit self) {
   claim @last == old @due and @habits == old @habits and @heard == old @heard

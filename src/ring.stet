@@ -62,7 +62,10 @@ pub fn draw(edit frame: Frame, piece: Piece, name: Str) {
   draw_holds(edit canvas, ring, piece)
   canvas.paint(edit frame)
 
-  if piece.ending is none { draw_hand(edit frame, ring, -piece.partner.phase(piece.now)) }
+  if piece.ending is none {
+    draw_hand(edit frame, ring, -piece.partner.phase_if_heard(piece.now))
+  }
+
   label_holds(edit frame, ring, piece)
   ring.wider(rim - 1).mark(edit frame, 0, "▼", inks.partner)
   if gap is some(gained) { ring.mark(edit frame, gained, " ● ", lit(inks.player)) }
@@ -79,7 +82,7 @@ fn draw_hand(edit frame: Frame, ring: Circle, gap: Int) {
 // Marks, inside the ring, where a clap tugs the partner.
 fn draw_reach(edit canvas: Dots, ring: Circle, piece: Piece) {
   habits = piece.partner.habits
-  reach = habits.reach * whole_beat / habits.period
+  reach = habits.reach * whole_beat / (habits.period + piece.partner.stretch())
   from = if habits.manner.heeds_late { -reach } else { 0 }
   to = if habits.manner.heeds_early { reach } else { 0 }
   ring.wider(-6).arc(edit canvas, from, to, Style { ..inks.partner, bold: false, dim: true })
