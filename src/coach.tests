@@ -30,6 +30,13 @@ test advice_after {
   both_holds + [7125]    => :add_one
 }
 
+test "a dropped clap is pointed out when it leaves the marker in the yellow stretch" {
+  holding = after_claps(opening + [2610, 4110])
+  expect holding.course.gaps.last() == -480 and advise(holding) == :add_one
+  finishing = after_claps(both_holds + [6200, 7500])
+  expect finishing.course.gaps.last() == 0 and advise(finishing) == :add_one
+}
+
 test "a lap by jumps rates below a lap by drifting" {
   jumped = after_claps(both_holds + [6000])
   expect jumped.ending == :lapped and count_lurches(jumped.course) == 3 and stars(3) == "★☆☆"
