@@ -18,6 +18,15 @@ pub table Advice | message: Str                                     | is_warning
 }
 
 pub fn advise(piece: Piece) -> Advice {
+  // If the marker looks to be in the yellow stretch, which is at most 0.125 beat to each side, but
+  // the gap is whole beats away from it, the player is told which way their count is out.
+  claim if piece.course.gaps.last() is some(latest) {
+    ahead = latest - (piece.course.current()?.offset else 1000)
+    if ahead.abs() > 125 and (ahead + 125).floor_mod(1000) <= 250 {
+      result == if ahead < 0 { Advice.add_one } else { Advice.skip_one }
+    }
+  }
+
   course = piece.course
   gap = course.gaps.last() else return :join
   (target, margin) = if course.current() is some(hold) {
