@@ -30,7 +30,8 @@
 - A clap outside the current stretch starts that hold again. A hold that's been passed stays passed,
   and one that's been overshot has to be gone back for.
 - The gap doesn't wrap around. After a dropped or an extra clap, the marker is in the same place,
-  but nothing counts until the clap is made up.
+  but nothing counts until the clap is made up. A player is told that they've dropped one when
+  they're over half a beat behind the last hold, or over three quarters short of the next stretch.
 - A piece is lost when the player is three claps behind or four ahead. There's no time limit.
 - A piece stays on the screen for 1.5 s after it ends. Esc before the first clap goes back to the
   welcome, with no graph.

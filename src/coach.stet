@@ -37,7 +37,7 @@ pub fn advise(piece: Piece) -> Advice {
 
   // A dropped or extra clap doesn't move the marker on the ring, so the player has to be told.
   came_from = if course.passed.is_empty() { 0 } else { course.holds[course.passed.size - 1].offset }
-  if gap < came_from - whole_beat / 2 { return :add_one }
+  if gap < came_from - whole_beat / 2 or gap < target - whole_beat * 3 / 4 { return :add_one }
   if gap > target + whole_beat / 2 { return :skip_one }
 
   if gap > target + margin { return :ease_off }

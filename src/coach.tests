@@ -1,4 +1,5 @@
 import ./cast { Member }
+import ./players { Player }
 
 // Ada claps every 750 ms from 0, and these claps pass her opening hold.
 const opening: List<Int> = [0, 750, 1500, 2250]
@@ -35,6 +36,14 @@ test "a dropped clap is pointed out when it leaves the marker in the yellow stre
   expect holding.course.gaps.last() == -480 and advise(holding) == :add_one
   finishing = after_claps(both_holds + [6200, 7500])
   expect finishing.course.gaps.last() == 0 and advise(finishing) == :add_one
+}
+
+test "a player who's on course is never told that their count is out" {
+  var piece = each(Member.all).piece(0), player = Player.new(each(0..5), 20.0)
+  for _ in 0..300 {
+    if piece.ending is none { piece.clap(player.next_clap(piece)) }
+    expect advise(piece) is not (:add_one | :skip_one)
+  }
 }
 
 test "a lap by jumps rates below a lap by drifting" {
