@@ -84,6 +84,23 @@ test "a terminal that stalls doesn't move a clap"
   expect screen.contains("0.00 beat") and screen.contains("Start together  ● ● ● ●")
 }
 
+test "Esc stops a piece, however soon the next key follows" with Stdout = SlowTerminal {} {
+  run_as_written()
+  (key, shown) = each(
+    (" ", "You stopped before lapping Ada."),
+    ("\x1b", "You stopped before lapping Ada."),
+    ("r", "Claps: you 0, Ada 0"),
+    ("\r", "Claps: you 0, Bram 0"),
+    ("\x1b[C", "play with Cleo"),
+  )
+
+  press_at(1000, "\r ")
+  press_at(1500, "\x1b")
+  press_at(1500 + each(0, 1, 20, 49, 60), key)
+  press_at(2000, "q")
+  expect main() == 0 and Stdout.screen_at(2000).contains(shown)
+}
+
 // The claps of a player who laps this member, in a piece that starts at 1 s.
 fn winning_claps(member: Member) -> List<Int> {
   var piece = member.piece(1000), player = Player.new(1, 15.0)
