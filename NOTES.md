@@ -39,4 +39,5 @@
 - A lurch is a change of more than 0.15 beat in the gap from one clap to the next. A lap earns three
   stars with none, two with one or two, and otherwise one. Lurches never cost the lap.
 - While the terminal is behind, frames are skipped, and the partner's claps in that time ring as one.
+- Alt and a key is read as Esc and then that key, so it stops a piece.
 - Ctrl-Z pauses a piece. Nothing is saved between runs.

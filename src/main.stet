@@ -24,7 +24,8 @@ fn run_view(edit app: App) -> ui.Ending {
   with ScreenIo = outbox.Deferred {} {
     ui.run(
       edit app,
-      ui.Options { uses_mouse: false },
+      // A clap just after Esc mustn't be read as Alt-Space.
+      ui.Options { uses_mouse: false, uses_alt: false },
       (edit draft, edit provider) => with ui.View = edit provider {
         view.show(edit draft, is_screen_behind: not Backlog.is_empty())
         if draft.take_sound() { ScreenIo.write(bell) }
