@@ -255,6 +255,11 @@ test "a small screen cuts the instructions short, and not the partner's pull" {
   expect seat.screen().contains("Pulls up to 12 ms")
 }
 
+test "a small screen still ends with a graph" {
+  var seat = after_a_lap(each((50, 16), (80, 12)))
+  expect seat.screen().contains("1.00 ┤") and seat.screen().contains("Pulls up to 25 ms")
+}
+
 test "an hour in unison still ends with its graph" {
   var app = App.new()
   app.start(:ada, 0)
