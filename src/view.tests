@@ -260,6 +260,33 @@ test "a small screen still ends with a graph" {
   expect seat.screen().contains("1.00 ┤") and seat.screen().contains("Pulls up to 25 ms")
 }
 
+type Columns = Int where 40 <= it <= 120
+type Rows = Int where 12 <= it <= 30
+
+test "the results have the graph and the next card, from 40 by 16 or 80 by 12 up" (
+  member: Member,
+  ending: Ending,
+  columns: Columns,
+  rows: Rows,
+) {
+  var app = App.new(), piece = member.piece(0), player = Player.new(1, 15.0)
+  player.play(edit piece)
+  app.start(member, 0)
+  claps: List<Int> = match ending {
+    :lapped => piece.claps.map(clap => clap.at)
+    :ran_away => [0, 0, 0, 0, 0]
+    :left_behind | :stopped => [0]
+  }
+
+  for at in claps { app.clap(at) }
+  app.finish(if ending is :stopped { 0 } else { 600_000 })
+  size = (Int(columns), max(rows, if columns < 80 { 16 } else { 12 }))
+  var seat = Seat { app, session: ui.Session.new(size) }
+  screen = seat.screen()
+  expect screen.contains(words.verdict(ending, member)) and screen.contains("1.00 ┤")
+  expect screen.contains("{member.next().reach} ms.")
+}
+
 test "an hour in unison still ends with its graph" {
   var app = App.new()
   app.start(:ada, 0)
