@@ -19,7 +19,8 @@
    is that a clap is timed when the program reads it: it can wait the few milliseconds that a frame
    takes to work out, and a delay on the way in, as over a slow link, makes it that much later.
 7. Every piece ends with a graph of my drift and offers a partner with different habits, and the
-   claps that I'm still making don't wipe it away.
+   claps that I'm still making don't wipe it away. The graph needs a screen of 40 by 16 or 80 by 12.
+   On a smaller one, it appears when I enlarge the window.
 
 ## Other rules that a player would notice
 - The partner claps alone until the player joins in. The player's first clap is paired with the

@@ -14,6 +14,9 @@ const frame_ms = 20
 const sidebar_width = 32
 const meter_width = 10
 
+// With fewer rows than this, the graph gets them all, with no legend or blank rows around it.
+const min_rows_for_legend = 10
+
 // How long a piece stays on the screen after its last clap.
 const bow = 1500ms
 
@@ -168,9 +171,12 @@ fn review(member: Member, piece: Piece, up_next: Member) {
     ui.styled_text(summary(member, piece, ending))
   })
 
-  ui.column(height: :fill, padding: (1, 1), () => {
-    ui.canvas((edit frame) => graph.draw(edit frame, piece))
-    ui.styled_text(graph.legend(), wraps: false, align: :center)
+  ui.with_size((_, rows) => {
+    has_legend = rows >= min_rows_for_legend
+    ui.column(height: :fill, padding: (1, if has_legend { 1 } else { 0 }), () => {
+      ui.canvas((edit frame) => graph.draw(edit frame, piece))
+      if has_legend { ui.styled_text(graph.legend(), wraps: false, align: :center) }
+    })
   })
 
   invitation(up_next)

@@ -255,6 +255,11 @@ test "a small screen cuts the instructions short, and not the partner's pull" {
   expect seat.screen().contains("Pulls up to 12 ms")
 }
 
+test "the graph has a legend if there's room" {
+  var seat = after_a_lap()
+  expect seat.screen().contains("Your lead in beats:")
+}
+
 test "a small screen still ends with a graph" {
   var seat = after_a_lap(each((50, 16), (80, 12)))
   expect seat.screen().contains("1.00 ┤") and seat.screen().contains("Pulls up to 25 ms")
@@ -284,7 +289,10 @@ test "the results have the graph and the next card, from 40 by 16 or 80 by 12 up
   var seat = Seat { app, session: ui.Session.new(size) }
   screen = seat.screen()
   expect screen.contains(words.verdict(ending, member)) and screen.contains("1.00 ┤")
-  expect screen.contains("{member.next().reach} ms.")
+
+  (_, _, pull, reach) = cards[Int(member.next())]
+  unwrapped = screen.replace("│", " ").words().list().join(" ")
+  expect unwrapped.contains("Pulls up to {pull} ms a beat, toward claps within {reach} ms.")
 }
 
 test "an hour in unison still ends with its graph" {
