@@ -42,13 +42,14 @@ limits remain.
 ## What's proved
 These hold for any claps at any times, given the times that the screen passes to the rules. The
 proofs stop there, and say nothing of the clock, the keys or what's drawn.
-- A piece is played with the habits and holding points of the partner that it was started with.
+- A piece is played with the habits and holding points of the partner that it was started with. Each
+  clap and frame that the screen passes on reaches it, with its time.
 - No beat of the partner's differs from its own pulse by more than its pull.
 - The partner is off its pulse only if you've already made a clap within its reach, during this beat
   or at most one long beat before it. It never moves away from your clap, or claps before the clap
   that it's answering.
 - When the partner hears a close clap that it heeds, it goes half way to it, as far as its pull
-  allows, in the beats that its manner says. That it hears each of your claps is only tested.
+  allows, in the beats that its manner says. It hears each of your claps, just once.
 - A piece ends in a lap exactly when you've made one more clap than the partner, your latest claps
   are within 50 ms of each other, and you've passed every holding point in order. The counts start
   from a pair of claps that are at most half a beat apart.

@@ -77,3 +77,20 @@ pub fn App.finish(edit self, now: Int) {
     (@stage, @up_next) = (:welcome, member)
   }
 }
+
+// Whatever else is going on, a frame or a clap reaches the piece that's being played, at its time.
+pub fn events_reach_the_piece(app: App, now: Int) -> ProofOnly<Bool> {
+  claim result
+
+  :playing(member, piece) = app.stage else return proof_only(true)
+  var framed = copy app, advanced = copy piece
+  framed.advance(now)
+  advanced.advance(now)
+  var pressed = copy app, clapped = copy piece
+  pressed.clap(now)
+  clapped.clap(now)
+  proof_only(
+    identical(framed.stage, :playing(member, advanced))
+      and identical(pressed.stage, :playing(member, clapped)),
+  )
+}

@@ -144,6 +144,20 @@ pub fn Piece.clap(edit self, at: Int) {
   @ending = judge(@claps, @partner_claps, @course)
 }
 
+// The partner hears each clap of a piece that's still going, just once, in the beat that it falls
+// in.
+pub fn each_clap_is_heard(piece: Piece, at: Int) -> ProofOnly<Bool> {
+  require piece.now <= at
+  claim result
+
+  var clapped = copy piece, silent = copy piece
+  clapped.clap(at)
+  silent.advance(at)
+  var listener = copy silent.partner
+  if silent.ending is none { listener.hear(at) }
+  proof_only(identical(clapped.partner, listener))
+}
+
 // The player gives up, unless the piece is over already.
 pub fn Piece.stop(edit self) {
   if @ending is none { @ending = :stopped }
