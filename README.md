@@ -70,9 +70,9 @@ proofs stop there, and say nothing of the clock, the keys or what's drawn.
   stars and the bell.
 - The timing of keys, and that a slow or stalled terminal doesn't change it. That's tested to the
   millisecond on a simulated terminal, and coarsely on a real one.
+- That Ctrl-Z pauses a piece, on a simulated terminal.
 
-That time never runs backward in a piece is checked on every call. That Ctrl-Z pauses a piece has
-only been tried by hand.
+That time never runs backward in a piece is checked on every call.
 
 ## The code
 The rules are in src/partner.stet, src/holds.stet and src/piece.stet, which know nothing of the

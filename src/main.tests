@@ -32,6 +32,16 @@ test "the bell rings once for each of the partner's claps, until it's muted" {
   expect main() == 0 and Stdout.out.count(byte => byte == 7) == 4
 }
 
+test "m turns the bell back on" {
+  run_as_written()
+  Stdin.after(1s, "m\r")
+  Stdin.after(2s, "m")
+  Stdin.after(3400ms, "q")
+
+  // Ada's claps at 2.5 and 3.25 s ring, and the muted one at 1.75 s isn't made up.
+  expect main() == 0 and Stdout.out.count(byte => byte == 7) == 2
+}
+
 test "a clap between two frames is timed by the key, and not by either frame" {
   run_as_written()
   Stdin.after(1s, "\r")
@@ -177,6 +187,22 @@ test "Ctrl-Z hands over a clean terminal, even a stalled one"
   press_at(4000, "q")
   expect main() == 0
   expect_clean_exit(Stdout.output(3000, 4000))
+}
+
+test "Ctrl-Z pauses a piece, even on a stalled terminal" with Stdout = SlowTerminal {} {
+  run_as_written()
+  sim.set_max_delay(0ms)
+  Stdout.stall = each((0, 0), (1100, 2000))
+  press_at(1000, "\r ")
+  press_at(1500, "\x1a")
+  Signals.after(2300ms, :cont)
+
+  // Ada had a third of her beat left.
+  press_at(2550, " ")
+  press_at(2700, "q")
+  expect main() == 0
+  screen = Stdout.screen_at(2700)
+  expect screen.contains("Claps: you 2, Ada 2") and screen.contains(" 0.00 beat")
 }
 
 test "the bell rings at the partner's clap, and not at the next frame"
