@@ -40,5 +40,7 @@
 - A lurch is a change of more than 0.15 beat in the gap from one clap to the next. A lap earns three
   stars with none, two with one or two, and otherwise one. Lurches never cost the lap.
 - While the terminal is behind, frames are skipped, and the partner's claps in that time ring as one.
+- Quitting waits for the terminal to take the last output. If it never does, q and Ctrl-C wait
+  forever, and SIGTERM takes about 12 s.
 - Alt and a key is read as Esc and then that key, so it stops a piece.
 - Ctrl-Z pauses a piece. Nothing is saved between runs.

@@ -60,14 +60,17 @@ proofs stop there, and say nothing of the clock, the keys or what's drawn.
 - When you leave a piece that you've joined, its results have all of your claps, and it isn't
   stopped with one of the partner's still due. The partner on offer then has a different pull, and a
   different manner or reach.
+- If your latest clap is in the yellow stretch but a whole number of beats out, the advice that's
+  chosen is to add a clap if you're behind, and to leave one out if you're ahead.
 - A clap doesn't dismiss the results. What each key does is only tested.
 
 ## What's only tested
 - That each card gives the numbers that its partner plays by, that each partner does what its
   description says, and that a player with ordinary timing can lap all six.
-- That the ring's stretches, hand, marker and pink arc are where the rules put them.
-- That every ending leads to a graph, and what that shows. The pause before it, the advice, the
-  stars and the bell.
+- That the ring's stretches, hand, marker and pink arc are where the rules put them. The edges of
+  the finishing stretch can be a few milliseconds out.
+- That every ending leads to a graph, and what that shows. The pause before it, the rest of the
+  advice, the stars and the bell.
 - The timing of keys, and that a slow or stalled terminal doesn't change it. That's tested to the
   millisecond on a simulated terminal, and coarsely on a real one.
 - That Ctrl-Z pauses a piece, on a simulated terminal.
