@@ -1,26 +1,32 @@
 # Notes
 
 ## Open questions about the spec
-- **When are the claps counted?** Whoever claps first is one ahead for a moment in every beat. So
-  the counts are compared for a lap only when the two have just clapped together, within 50 ms.
-- **What does the pull limit?** It's taken as the most that any one of the partner's beats can differ
-  from its own pulse, however many claps it hears in that beat.
-- **Can a piece be lost?** The spec doesn't say. Here a piece also ends when the counts are far
-  apart, so that someone who stops clapping still gets a graph.
+- **Is the clap that passes the opening hold "after" it?** It's taken not to be, so a lurch on that
+  clap costs a star and not the concert.
+- **What's a "new best" when two games are open?** A lap is compared with the file as it's saved, so
+  a better score from the other game is the one to beat.
 
 ## Rules that must always hold
+These hold at every level.
 1. My partner only answers claps that I've already made. If I haven't clapped near it lately, it
    keeps its own pulse exactly.
-2. My partner never changes a beat by more than the pull on its card, whatever I do.
-3. I only get a lap when I've made exactly one more clap than my partner, and we clap together.
+2. My partner never changes a beat by more than the pull on its card, whatever I do. The pull
+   limits each beat, however many claps it hears in that beat.
+3. I only get a lap when I've made exactly one more clap than my partner, and we clap together,
+   which is within 50 ms.
 4. I only get a lap when I've held every holding point, in order, for all of its claps.
 5. When I've earned a holding point or a lap, I get it.
 6. Only the times of my claps decide a piece. A slow screen doesn't change the result. The limit
    is that a clap is timed when the program reads it: it can wait the few milliseconds that a frame
    takes to work out, and a delay on the way in, as over a slow link, makes it that much later.
 7. Every piece ends with a graph of my drift and offers a partner with different habits, and the
-   claps that I'm still making don't wipe it away. The graph needs a screen of 40 by 16 or 80 by 12.
-   On a smaller one, it appears when I enlarge the window.
+   claps that I'm still making don't wipe it away. A screen of 40 by 16 or 80 by 12 is enough for
+   both. Where the graph or the book doesn't fit, I'm asked for a larger window.
+8. I never win a concert or an encore in which I lurched after the opening hold.
+9. I can't play a level that I haven't opened.
+10. The book gains only laps that I earned, and a saved best is never lost or made worse, even by a
+    crash or a second game. A file that isn't a book is never changed.
+11. A lap is saved when it's made, or else its results say that it wasn't.
 
 ## Other rules that a player would notice
 - The partner claps alone until the player joins in. The player's first clap is paired with the
@@ -31,16 +37,29 @@
 - A clap outside the current stretch starts that hold again. A hold that's been passed stays passed,
   and one that's been overshot has to be gone back for.
 - The gap doesn't wrap around. After a dropped or an extra clap, the marker is in the same place,
-  but nothing counts until the clap is made up. A player is told that they've dropped one when
-  they're over half a beat behind the last hold, or over three quarters short of the next stretch.
+  but nothing counts until the clap is made up. In a rehearsal, a player is told that they've dropped
+  one when they're over half a beat behind the last hold, or over three quarters short of the next
+  stretch. In a concert or an encore they're told to drift faster, even before the opening hold.
 - A piece is lost when the player is three claps behind or four ahead. There's no time limit.
 - A piece stays on the screen for 1.5 s after it ends. Esc before the first clap goes back to the
-  welcome, with no graph.
+  welcome, with no graph, and offers the same partner and level.
 - The next partner is offered whether the piece was won or lost, and the first follows the last.
 - A lurch is a change of more than 0.15 beat in the gap from one clap to the next. A lap earns three
-  stars with none, two with one or two, and otherwise one. Lurches never cost the lap.
+  stars with none, two with one or two, and otherwise one. In a rehearsal they never cost the lap.
+- A lurch that loses a piece doesn't count toward a hold. If that clap also puts the player four
+  ahead, the results still call it a lurch.
+- On a short screen, the results drop the legend and the card's border, and then the card's last
+  lines, before they drop the graph.
+- While the book is shown, only b, Esc, m and q do anything.
+- Once all 18 are lapped, the results of every piece congratulate the player, even a lost one.
+- A game reads the book when it starts and at each lap, which is when it sees another game's laps.
+  Each save includes any earlier laps that couldn't be saved.
+- The screen waits for a save. A save fails if another game holds the book for 3 s, if the book's
+  folder is missing, if the file is no longer a book, or if there's neither a HOME nor `--book`.
+- An empty file isn't a book, and nor is one of over 1 MiB. If a lap is deleted from the book by
+  hand, the levels above it are locked again, and keep their scores.
 - While the terminal is behind, frames are skipped, and the partner's claps in that time ring as one.
 - Quitting waits for the terminal to take the last output. If it never does, q and Ctrl-C wait
   forever, and SIGTERM takes about 12 s.
 - Alt and a key is read as Esc and then that key, so it stops a piece.
-- Ctrl-Z pauses a piece. Nothing is saved between runs.
+- Ctrl-Z pauses a piece. Only the book is saved between runs.
