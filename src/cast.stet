@@ -1,5 +1,6 @@
 // The partners, and the piece that's played with each.
 import ./holds { Hold, Margin, Offset }
+import ./levels { Level }
 import ./partner { Habits, Manner, Period, Pull, Reach }
 import ./piece { Piece }
 
@@ -31,8 +32,6 @@ table score(member: Member) -> (List<Offset>, Margin) {
   :fitz => ([0, 200, 500, 800], 60)
 }
 
-const claps_per_hold = 4
-
 pub fn Member.habits(self) -> Habits {
   claim result.period == @period and result.pull == @pull
   claim result.reach == @reach and result.manner == @manner
@@ -40,25 +39,26 @@ pub fn Member.habits(self) -> Habits {
   Habits { period: @period, pull: @pull, reach: @reach, manner: @manner }
 }
 
-pub fn Member.holds(self) -> List<Hold> {
-  // The screen promises four claps, and a lap takes more than starting together.
-  claim result.all(hold => hold.claps == 4) and result.any(hold => hold.offset > hold.margin)
+pub fn Member.holds(self, level: Level = :rehearsal) -> List<Hold> {
+  // The card promises four claps or eight, and a lap takes more than starting together.
+  claim result.all(hold => hold.claps == if level is :rehearsal { 4 } else { 8 })
+  claim result.any(hold => hold.offset > hold.margin)
 
   (offsets, margin) = score(self)
-  offsets.map(offset => Hold { offset, margin, claps: claps_per_hold })
+  offsets.map(offset => Hold { offset, margin, claps: level.claps_per_hold })
 }
 
-// Whether the piece has this member's habits and holding points.
+// Whether the piece has this member's habits, and their holding points for its level.
 pub spec fn plays_in(member: Member, piece: Piece) -> Bool {
-  piece.partner.habits == member.habits() and piece.course.holds == member.holds()
+  piece.partner.habits == member.habits() and piece.course.holds == member.holds(piece.course.level)
 }
 
-pub fn Member.piece(self, start: Int) -> Piece {
+pub fn Member.piece(self, start: Int, level: Level = :rehearsal) -> Piece {
   claim result.partner.habits.pull == @pull
   claim plays_in(self, result) and result.partner.last == start and result.now == start
-  claim not result.has_begun() and result.ending is none
+  claim not result.has_begun() and result.ending is none and result.course.level == level
 
-  Piece.new(@habits(), @holds(), start)
+  Piece.new(@habits(), @holds(level), start, level)
 }
 
 // After the last partner comes the first again.

@@ -1,3 +1,5 @@
+import ./cases { both_holds, opening, smooth_lap }
+import ./piece { Ending }
 import ./players { Player }
 
 test "no two partners have the same habits" {
@@ -70,4 +72,59 @@ test "a metronome that's slightly fast can't lap anyone, since it never holds" {
   var piece = member.piece(0)
   for beat in 0..300 { piece.clap(beat * (member.period - member.pull - 30)) }
   expect piece.ending == :ran_away
+}
+
+test "every level has the same holding points, and a concert or an encore takes eight claps" {
+  member = each(Member.all)
+  expect member.holds(each(:concert, :encore))
+    == member.holds(:rehearsal).map(hold => Hold { ..hold, claps: 8 })
+}
+
+test "a player with good timing can lap every concert and encore" {
+  var piece = each(Member.all).piece(0, each(:concert, :encore))
+  var player = Player.new(each(0..10), 12.0)
+  player.play(edit piece)
+  expect piece.ending == :lapped
+}
+
+fn with_ada(level: Level, claps: [Int]) -> Piece {
+  var piece = Member.ada.piece(0, level)
+  for at in claps { piece.clap(at) }
+  piece
+}
+
+// The ending, both counts and the holds passed, 50 ms after the last clap.
+fn outcome(level: Level, claps: [Int]) -> (Ending?, Int, Int, Int) {
+  var piece = with_ada(level, claps)
+  piece.advance(piece.now + 50)
+  (piece.ending, piece.claps.size, piece.partner_claps.size, piece.course.passed.size)
+}
+
+test outcome {
+  :concert, opening + [6630]        => (none, 9, 8, 1)
+  :concert, opening + [6629]        => (:lurched, 9, 8, 1)
+  :encore, opening + [6629]         => (:lurched, 9, 8, 1)
+  :rehearsal, opening + [6629]      => (none, 9, 8, 1)
+  :concert, opening + [7500]        => (:lurched, 9, 10, 1)
+  :concert, smooth_lap              => (:lapped, 25, 24, 2)
+  :encore, smooth_lap               => (:lapped, 25, 24, 2)
+  :concert, both_holds + [14_988]   => (:lurched, 21, 20, 2)
+  :rehearsal, both_holds + [14_988] => (:lapped, 21, 20, 2)
+}
+
+test "a lurch during the opening hold only starts it again" {
+  piece = with_ada(:concert, opening[..7] + [5625])
+  expect piece.ending is none and piece.course.passed.is_empty() and piece.course.streak == 0
+}
+
+test "the clap that passes the opening hold may lurch" {
+  piece = with_ada(:concert, opening[..6] + [5315, 5930])
+  expect holds.is_lurch(piece.course.gaps, 7) and piece.course.passed == [8]
+  expect piece.ending is none
+}
+
+test "a lurch loses even if it would have passed a hold" {
+  piece = with_ada(:concert, both_holds[..18] + [13_923, 14_553])
+  expect piece.course.gaps.last_items(2) == [420, 580]
+  expect piece.ending == :lurched and piece.course.passed == [8]
 }

@@ -2,9 +2,6 @@
 import ./holds { Course, whole_beat }
 import ./piece { Piece, together_ms }
 
-// A change of more than this between two claps is a lurch, and not a drift.
-const max_drift = 150
-
 pub table Advice | message: Str                                     | is_warning: Bool {
   join           | "Feel the pulse, then join in with Space as the hand passes the top." | false
   hold           | "Hold it there."                                 | false
@@ -42,20 +39,16 @@ pub fn advise(piece: Piece) -> Advice {
 
   if gap > target + margin { return :ease_off }
   if course.streak > 0 { return :hold }
-  if is_lurch(course, course.gaps.size - 1) { return :gently }
+  if holds.is_lurch(course.gaps, course.gaps.size - 1) { return :gently }
   is_chased = 0 < gap < whole_beat / 2 and piece.claps[piece.claps.size - 1].has_tugged
   if is_chased { return :break_free }
   if course.is_complete() { :finish } else { :gain }
 }
 
-fn is_lurch(course: Course, index: Size) -> Bool {
-  index > 0 and (course.gaps[index] - course.gaps[index - 1]).abs() > max_drift
-}
-
 pub fn count_lurches(course: Course) -> Size {
   var count = 0
   for index in 0..course.gaps.size {
-    if is_lurch(course, index) { count += 1 }
+    if holds.is_lurch(course.gaps, index) { count += 1 }
   }
 
   count

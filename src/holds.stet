@@ -2,8 +2,12 @@
 //
 // A gap is how far the player is ahead of the partner, in thousandths of a beat. It doesn't wrap
 // around, so a player who has dropped a clap isn't in the stretch that they seem to be in.
+import ./levels { Level }
 
 pub const whole_beat = 1000
+
+// A change of more than this between two claps is a lurch, and not a drift.
+const max_drift = 150
 
 pub type Offset = Int where 0 <= it < whole_beat
 pub type Margin = Int where 0 < it <= 125
@@ -38,8 +42,17 @@ pub spec fn held_in_order(holds: [Hold], gaps: [Int], passed: [Size]) -> Bool {
   }
 }
 
+// Whether a clap before position `end` lurched in a concert or an encore, once the opening hold had
+// been passed.
+pub spec fn lurched_before(course: Course, end: Int) -> Bool {
+  course.level != :rehearsal and course.passed.size > 0 and any i in 1..course.gaps.size {
+    course.passed[0] <= i < end and (course.gaps[i] - course.gaps[i - 1]).abs() > 150
+  }
+}
+
 pub type Course {
   pub readonly holds: List<Hold>,
+  pub readonly level: Level,
   // The gap at each of the player's claps.
   pub readonly gaps: List<Int> = [],
   // For each hold that's been passed, how many claps had been made by then.
@@ -54,10 +67,11 @@ pub type Course {
       and stays_in(@holds[@passed.size], @gaps, @gaps.size, @streak)
   }
 
-pub fn Course.new(take holds: List<Hold>) -> Course {
+pub fn Course.new(take holds: List<Hold>, level: Level = :rehearsal) -> Course {
   claim result.holds == old holds and result.gaps.is_empty() and result.passed.is_empty()
+  claim result.level == level
 
-  Course { holds }
+  Course { holds, level }
 }
 
 // The hold that has to be passed next, or none once they all have been.
@@ -76,11 +90,24 @@ pub fn Course.claps_held(self, index: Size) -> Size {
   }
 }
 
-pub fn Course.record(edit self, gap: Int) {
-  claim @gaps == old @gaps + [gap] and @holds == old @holds
+pub fn is_lurch(gaps: [Int], index: Size) -> Bool {
+  index > 0 and (gaps[index] - gaps[index - 1]).abs() > max_drift
+}
 
-  // A clap in the current stretch always counts, and a hold that's been passed stays passed.
-  claim if (old self).current() is some(hold) and hold.contains(gap) {
+// Whether the latest clap was a lurch that loses the piece.
+pub fn Course.has_lurched(self) -> Bool { is_forbidden_lurch(@level, @gaps, @passed) }
+
+fn is_forbidden_lurch(level: Level, gaps: [Int], passed: [Size]) -> Bool {
+  is_after_opening = passed.first() is some(opening) and opening < gaps.size
+  level.forbids_lurches and is_after_opening and is_lurch(gaps, gaps.size - 1)
+}
+
+pub fn Course.record(edit self, gap: Int) {
+  claim @gaps == old @gaps + [gap] and @holds == old @holds and @level == old @level
+
+  // A clap in the current stretch counts unless it loses the piece, and a hold that's been passed
+  // stays passed.
+  claim if (old self).current() is some(hold) and hold.contains(gap) and not @has_lurched() {
     if old @streak + 1 == hold.claps {
       @passed == old @passed + [@gaps.size] and @streak == 0
     } else {
@@ -91,7 +118,8 @@ pub fn Course.record(edit self, gap: Int) {
   }
 
   @gaps.push(gap)
-  if @holds.get(@passed.size) is some(hold) and hold.contains(gap) {
+  is_lost = is_forbidden_lurch(@level, @gaps, @passed)
+  if not is_lost and @holds.get(@passed.size) is some(hold) and hold.contains(gap) {
     @streak += 1
     if @streak < hold.claps { return }
     @passed.push(@gaps.size)

@@ -2,6 +2,7 @@
 part frames
 
 import ./holds { Course, Hold, whole_beat }
+import ./levels { Level }
 import ./partner { Habits, Partner }
 
 // Two claps that are at most this far apart sound as one.
@@ -10,7 +11,7 @@ pub const together_ms = 50
 // The piece falls apart when the player's count is this far below the partner's, or above a lap.
 const lost_by = 3
 
-pub type Ending = lapped | left_behind | ran_away | stopped
+pub type Ending = lapped | left_behind | ran_away | lurched | stopped
 
 // One of the player's claps, and whether the partner gave way to it.
 pub data Clap { at: Int, has_tugged: Bool }
@@ -35,11 +36,15 @@ pub type Piece {
   pub readonly partner_claps: List<Int> = [],
   pub readonly ending: Ending? = none,
 }
-  claim (@ending == :lapped) == is_lap(@claps, @partner_claps, @course)
+  claim (@ending == :lapped) == (is_lap(@claps, @partner_claps, @course) and @ending != :lurched)
   claim (@ending == :left_behind) == (@partner_claps.size - @claps.size >= 3)
-  claim (@ending == :ran_away) == (@claps.size - @partner_claps.size >= 4)
+  claim (@ending == :ran_away) == (@claps.size - @partner_claps.size >= 4 and @ending != :lurched)
   claim @course.gaps.size == @claps.size
   claim if @ending is none { @partner.last <= @now < @partner.due }
+
+  // The first lurch after the opening hold loses a concert or an encore, whatever else it did.
+  claim (@ending == :lurched) == holds.lurched_before(@course, @claps.size)
+  claim not holds.lurched_before(@course, @claps.size - 1)
 
   // The claps that are counted for the partner are the ones that it made, each within its pull.
   claim if @claps.is_empty() { @partner_claps.is_empty() }
@@ -61,10 +66,16 @@ pub type Piece {
   claim if @partner.heard is some(at) { at <= @now and @claps.any(clap => clap.at == at) }
 
 // The partner's first clap is at `start`.
-pub fn Piece.new(habits: Habits, take holds: List<Hold>, start: Int) -> Piece {
+pub fn Piece.new(
+  habits: Habits,
+  take holds: List<Hold>,
+  start: Int,
+  level: Level = :rehearsal,
+) -> Piece {
   claim result.partner.habits == habits and result.course.holds == old holds
+  claim result.course.level == level
 
-  Piece { partner: Partner.new(habits, start), course: Course.new(holds), now: start }
+  Piece { partner: Partner.new(habits, start), course: Course.new(holds, level), now: start }
 }
 
 pub fn Piece.has_begun(self) -> Bool { not @claps.is_empty() }
@@ -112,6 +123,7 @@ pub fn Piece.advance(edit self, now: Int) {
 pub fn Piece.clap(edit self, at: Int) {
   require at >= @now
   claim @partner.habits == old @partner.habits and @course.holds == old @course.holds
+  claim @course.level == old @course.level
   claim if old @ending is not none { @ending == old @ending } else { @ending != :stopped }
 
   // A clap counts once, unless the piece was over before it. Its gap is the lead in claps, less
@@ -165,6 +177,8 @@ pub fn Piece.stop(edit self) {
 
 // How the piece ends after its latest clap, or none if it goes on.
 fn judge(claps: [Clap], partner_claps: [Int], course: Course) -> Ending? {
+  if course.has_lurched() { return :lurched }
+
   lead = claps.size - partner_claps.size
   if lead <= -lost_by { return :left_behind }
   if lead >= 1 + lost_by { return :ran_away }

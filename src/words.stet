@@ -33,6 +33,7 @@ pub fn verdict(ending: Ending, member: Member) -> Text {
     :lapped => "You lapped {member.title}!"
     :left_behind => "{member.title} carried on without you."
     :ran_away => "You ran too far ahead of {member.title}."
+    :lurched => "You lurched, and lost to {member.title}."
     :stopped => "You stopped before lapping {member.title}."
   }
 }

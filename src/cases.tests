@@ -1,0 +1,10 @@
+// Claps with Ada that several tests share. She claps every 750 ms from 0, until she's tugged.
+
+// These pass the opening hold of her concert.
+pub const opening: List<Int> = [750, 1500, 2250, 3000, 3750, 4500, 5250, 6000]
+
+// These go on to pass its other hold, without a lurch.
+pub const both_holds: List<Int> =
+  opening + [6675, 7350, 8025, 8700, 9375, 10_125, 10_875, 11_625, 12_375, 13_125, 13_875, 14_625]
+
+pub const smooth_lap: List<Int> = both_holds + [15_300, 15_975, 16_650, 17_325, 18_000]
