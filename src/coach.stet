@@ -12,6 +12,8 @@ pub table Advice | message: Str                                     | is_warning
   gently         | "Gently! Drift, and don't jump."                 | true
   add_one        | "You've dropped a clap. Slip in an extra one."   | true
   skip_one       | "That's a clap too many. Leave one out."         | true
+  catch_up       | "You're well behind. Drift forward: clap a little faster." | true
+  drop_back      | "You're well ahead. Drift back: clap a little slower." | true
 }
 
 pub fn advise(piece: Piece) -> Advice {
@@ -20,9 +22,16 @@ pub fn advise(piece: Piece) -> Advice {
   claim if piece.course.gaps.last() is some(latest) {
     ahead = latest - (piece.course.current()?.offset else 1000)
     if ahead.abs() > 125 and (ahead + 125).floor_mod(1000) <= 250 {
-      result == if ahead < 0 { Advice.add_one } else { Advice.skip_one }
+      if piece.course.level is :rehearsal {
+        result == if ahead < 0 { Advice.add_one } else { Advice.skip_one }
+      } else {
+        result == if ahead < 0 { Advice.catch_up } else { Advice.drop_back }
+      }
     }
   }
+
+  // Adding or leaving out a clap is a lurch, so it's never advised where that can lose the piece.
+  claim if piece.course.level is not :rehearsal { result is not (:add_one | :skip_one) }
 
   course = piece.course
   gap = course.gaps.last() else return :join
@@ -34,12 +43,18 @@ pub fn advise(piece: Piece) -> Advice {
 
   // A dropped or extra clap doesn't move the marker on the ring, so the player has to be told.
   came_from = if course.passed.is_empty() { 0 } else { course.holds[course.passed.size - 1].offset }
-  if gap < came_from - whole_beat / 2 or gap < target - whole_beat * 3 / 4 { return :add_one }
-  if gap > target + whole_beat / 2 { return :skip_one }
+  must_drift = course.level.forbids_lurches
+  if gap < came_from - whole_beat / 2 or gap < target - whole_beat * 3 / 4 {
+    return if must_drift { :catch_up } else { :add_one }
+  }
+
+  if gap > target + whole_beat / 2 {
+    return if must_drift { :drop_back } else { :skip_one }
+  }
 
   if gap > target + margin { return :ease_off }
   if course.streak > 0 { return :hold }
-  if holds.is_lurch(course.gaps, course.gaps.size - 1) { return :gently }
+  if not must_drift and holds.is_lurch(course.gaps, course.gaps.size - 1) { return :gently }
   is_chased = 0 < gap < whole_beat / 2 and piece.claps[piece.claps.size - 1].has_tugged
   if is_chased { return :break_free }
   if course.is_complete() { :finish } else { :gain }

@@ -1,4 +1,5 @@
 import ./cast { Member }
+import ./levels { Level }
 import ./players { Player }
 
 // Ada claps every 750 ms from 0, and these claps pass her opening hold.
@@ -7,8 +8,8 @@ const opening: List<Int> = [0, 750, 1500, 2250]
 // These go on to pass her hold at half a beat.
 const both_holds: List<Int> = opening + [2800, 3375, 4125, 4875, 5625]
 
-fn after_claps(claps: [Int]) -> Piece {
-  var piece = Member.ada.piece(0)
+fn after_claps(claps: [Int], level: Level = :rehearsal) -> Piece {
+  var piece = Member.ada.piece(0, level)
   for at in claps { piece.clap(at) }
   piece
 }
@@ -29,6 +30,17 @@ test advice_after {
   opening + [2600, 2950] => :skip_one
   both_holds             => :finish
   both_holds + [7125]    => :add_one
+}
+
+fn concert_advice(claps: [Int]) -> Advice { advise(after_claps(claps, :concert)) }
+
+// Whatever went wrong, the player is told which way to drift.
+test concert_advice {
+  [0, 750]  => :hold
+  [0, 1500] => :catch_up
+  [0, 300]  => :drop_back
+  [0, 600]  => :ease_off
+  [0, 900]  => :gain
 }
 
 test "a dropped clap is pointed out when it leaves the marker in the yellow stretch" {

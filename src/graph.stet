@@ -1,6 +1,6 @@
 // The graph of a piece's drift: the gap at each of the player's claps, against time.
 import extra/tui { Frame, Run, Style }
-import ./dots { Dots, per_row }
+import ./dots { Dots, per_column, per_row }
 import ./holds { whole_beat }
 import ./inks
 import ./piece { Piece }
@@ -8,6 +8,8 @@ import ./words
 
 // Room for a label such as "-1.00", a space and the axis.
 const axis_columns = 7
+
+const lurch_mark = "✗"
 
 // The times and gaps that the graph spans.
 data Span { start: Int, length: Int, low: Int, high: Int }
@@ -25,13 +27,18 @@ fn Span.y(self, canvas: Dots, gap: Int) -> Int {
   (@high - gap) * (canvas.height - 1) / (@high - @low)
 }
 
-pub fn legend() -> List<Run> {
-  [
+pub fn legend(piece: Piece) -> List<Run> {
+  var runs: List<Run> = [
     Run { text: "Your lead in beats:  " },
     Run { text: "━ drifting  ", style: inks.player },
     Run { text: "━ tugging your partner  ", style: inks.partner },
     Run { text: "━ holding", style: inks.done },
   ]
+  if piece.ending == :lurched {
+    runs.push(Run { text: "  {lurch_mark} lurch", style: inks.trouble })
+  }
+
+  runs
 }
 
 pub fn draw(edit frame: Frame, piece: Piece) {
@@ -61,6 +68,16 @@ pub fn draw(edit frame: Frame, piece: Piece) {
 
   guides.paint(edit frame, axis_columns)
   canvas.paint(edit frame, axis_columns)
+
+  // A lurch that loses a piece is its last clap.
+  if piece.ending == :lurched {
+    frame.put(
+      axis_columns + previous.0 / per_column,
+      previous.1 / per_row,
+      lurch_mark,
+      inks.trouble,
+    )
+  }
 }
 
 fn draw_axes(edit frame: Frame, length: Int) {
@@ -75,6 +92,7 @@ fn draw_axes(edit frame: Frame, length: Int) {
 
 // The style of the line that leads to the clap at `index`.
 fn style_of(piece: Piece, index: Size) -> Style {
+  if piece.ending == :lurched and index == piece.claps.size - 1 { return inks.trouble }
   for number, end in piece.course.passed {
     if end - piece.course.holds[number].claps < index < end { return inks.done }
   }

@@ -1,7 +1,9 @@
+import ./cases { opening }
 import ./cast { Member }
+import ./levels { Level }
 
-fn graph_of(claps: [Int], size: (Int, Int)) -> Frame {
-  var piece = Member.ada.piece(0), frame = Frame.new(size)
+fn graph_of(claps: [Int], size: (Int, Int), level: Level = :rehearsal) -> Frame {
+  var piece = Member.ada.piece(0, level), frame = Frame.new(size)
   for at in claps { piece.clap(at) }
   draw(edit frame, piece)
   frame
@@ -50,4 +52,12 @@ test "an extra clap shows above a whole lap" {
 
 test "the graph starts at the player's first clap, however long they listened" {
   expect graph_of([7500, 8063, 8625], (27, 7)).text() == graph_of([0, 563, 1125], (27, 7)).text()
+}
+
+test "a lurch that loses a piece is marked where it landed" {
+  (at, row) = each((6375, 2), (6629, 3), (7100, 4))
+  frame = graph_of(opening + [at], (27, 7), :concert)
+  line = frame.text().lines()[row]
+  expect line.ends_with("✗") and line.char_count() == 27 and frame.text().count("✗") == 1
+  expect not graph_of(opening + [at], (27, 7), :rehearsal).text().contains("✗")
 }

@@ -1,7 +1,7 @@
 // The levels at which each partner can be played, from the easiest up.
 
-pub table Level | title: Str  | claps_per_hold: Int | forbids_lurches: Bool {
-  rehearsal     | "Rehearsal" | 4                   | false
-  concert       | "Concert"   | 8                   | true
-  encore        | "Encore"    | 8                   | true
+pub table Level | title: Str  | claps_per_hold: Int | forbids_lurches: Bool | hides_hand: Bool {
+  rehearsal     | "Rehearsal" | 4                   | false                 | false
+  concert       | "Concert"   | 8                   | true                  | false
+  encore        | "Encore"    | 8                   | true                  | true
 }

@@ -62,7 +62,8 @@ pub fn draw(edit frame: Frame, piece: Piece, name: Str) {
   draw_holds(edit canvas, ring, piece)
   canvas.paint(edit frame)
 
-  if piece.ending is none {
+  is_hand_hidden = piece.course.level.hides_hand and not piece.course.passed.is_empty()
+  if piece.ending is none and not is_hand_hidden {
     draw_hand(edit frame, ring, -piece.partner.phase_if_heard(piece.now))
   }
 

@@ -1,5 +1,7 @@
+import ./cases { smooth_lap }
 import ./cast { Member }
 import ./holds { Hold }
+import ./levels { Level }
 import ./players { Player }
 
 // Ada's piece at `now`, after these claps. She claps every 750 ms from 0.
@@ -191,4 +193,24 @@ test "the player's trail runs from the top to their marker" {
 
   // The opening hold's stretch covers its first part.
   expect spans(large_ring(piece), inks.player, 90, 300)
+}
+
+fn has_hand(frame: Frame) -> Bool { not places(frame, inks.strong, 0, is_dots).is_empty() }
+
+test "an encore has a hand until the eighth clap, and the other levels keep theirs" {
+  level = each(Level.all)
+  var piece = Member.ada.piece(0, level)
+  for made, at in smooth_lap {
+    piece.advance(at - 1)
+    expect has_hand(large_ring(piece)) == (level != :encore or made < 8)
+    piece.clap(at)
+  }
+}
+
+test "an encore without its hand still has the marker and the flashing names" {
+  var piece = Member.ada.piece(0, :encore), frame = Frame.new((40, 20))
+  for at in smooth_lap[..8] { piece.clap(at) }
+  expect not has_hand(large_ring(piece))
+  draw(edit frame, piece, "Ada")
+  expect marker(frame) == (20, 2) and is_lit(frame, "You") and is_lit(frame, "Ada")
 }

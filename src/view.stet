@@ -175,7 +175,9 @@ fn review(member: Member, piece: Piece, up_next: Member) {
     has_legend = rows >= min_rows_for_legend
     ui.column(height: :fill, padding: (1, if has_legend { 1 } else { 0 }), () => {
       ui.canvas((edit frame) => graph.draw(edit frame, piece))
-      if has_legend { ui.styled_text(graph.legend(), wraps: false, align: :center) }
+      if has_legend {
+        ui.styled_text(graph.legend(piece), wraps: false, align: :center)
+      }
     })
   })
 

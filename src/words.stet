@@ -20,12 +20,13 @@ test beats {
 
 pub fn seconds(ms: Int) -> Text { "{(ms + 500) / 1000} s" }
 
-// The claps that have counted toward the hold at `index`, such as ● ● ○ ○.
+// The claps that have counted toward the hold at `index`, such as ● ● ○ ○. A long hold has no room
+// for the spaces.
 pub fn tally(course: Course, index: Size) -> Text {
   held = course.claps_held(index)
-  List
-    .filled_by(course.holds[index].claps, clap => Text(if clap < held { "●" } else { "○" }))
-    .join(" ")
+  marks =
+    List.filled_by(course.holds[index].claps, clap => Text(if clap < held { "●" } else { "○" }))
+  marks.join(if marks.size > 4 { "" } else { " " })
 }
 
 pub fn verdict(ending: Ending, member: Member) -> Text {
