@@ -8,3 +8,8 @@ pub const both_holds: List<Int> =
   opening + [6675, 7350, 8025, 8700, 9375, 10_125, 10_875, 11_625, 12_375, 13_125, 13_875, 14_625]
 
 pub const smooth_lap: List<Int> = both_holds + [15_300, 15_975, 16_650, 17_325, 18_000]
+
+// A lap of her rehearsal in two jumps. Moving its sixth clap makes the score worse than 0.
+pub fn jumps(sixth: Int = 4125) -> List<Int> {
+  [750, 1500, 2250, 3000, 3375, sixth, 4875, 5625, 6000]
+}
