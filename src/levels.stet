@@ -5,3 +5,7 @@ pub table Level | title: Str  | claps_per_hold: Int | forbids_lurches: Bool | hi
   concert       | "Concert"   | 8                   | true                  | false
   encore        | "Encore"    | 8                   | true                  | true
 }
+
+pub fn Level.above(self) -> Level? { Level.all.get(Int(self) + 1) }
+
+pub fn Level.below(self) -> Level? { Level.all.get(Int(self) - 1) }
