@@ -9,6 +9,10 @@ import ./words
 // Room for a label such as "-1.00", a space and the axis.
 const axis_columns = 7
 
+// The least room that it can be drawn in. The last two rows are for the time axis.
+pub const min_columns = axis_columns + 1
+pub const min_rows = 3
+
 const lurch_mark = "✗"
 
 // The times and gaps that the graph spans.
@@ -44,9 +48,8 @@ pub fn legend(piece: Piece) -> List<Run> {
 pub fn draw(edit frame: Frame, piece: Piece) {
   require piece.has_begun()
 
-  // The last two rows are for the time axis.
+  if frame.columns < min_columns or frame.rows < min_rows { return }
   (columns, rows) = (frame.columns - axis_columns, frame.rows - 2)
-  if columns < 1 or rows < 1 { return }
 
   // The guides have dots of their own, so that the line doesn't recolor them.
   var guides = Dots.new(columns, rows), canvas = Dots.new(columns, rows)

@@ -17,6 +17,9 @@ const meter_width = 10
 // With fewer rows than this, the graph gets them all, with no legend or blank rows around it.
 const min_rows_for_legend = 10
 
+// With fewer rows than this, the results have no blank row at the top and no border on the card.
+const min_rows_for_border = 18
+
 // How long a piece stays on the screen after its last clap.
 const bow = 1500ms
 
@@ -166,11 +169,36 @@ fn checklist(piece: Piece) {
 
 fn review(member: Member, piece: Piece, up_next: Member) {
   ending = piece.ending else panic("a piece is reviewed only once it has ended")
-  ui.column(padding: (1, 0), () => {
-    ui.label("")
-    ui.styled_text(summary(member, piece, ending))
-  })
+  ui.with_size((_, rows) => {
+    is_roomy = rows >= min_rows_for_border
+    ui.column(padding: (1, 0), () => {
+      if is_roomy { ui.label("") }
+      ui.styled_text(summary(member, piece, ending))
+    })
 
+    graph_above(piece, () => if is_roomy {
+      invitation(up_next)
+    } else {
+      ui.column(padding: (1, 0), () => card(up_next))
+    })
+  })
+}
+
+// Fills the room that `offer` leaves with the graph. If that's too little, the offer is cut short,
+// as far as its first row.
+fn graph_above(piece: Piece, offer: fn()) {
+  ui.with_size((columns, rows) => {
+    if columns < graph.min_columns + 2 or rows <= graph.min_rows {
+      offer()
+      return ask_for_room("graph")
+    }
+
+    graph_with_legend(piece)
+    ui.column(height: :at_most(rows - graph.min_rows), offer)
+  })
+}
+
+fn graph_with_legend(piece: Piece) {
   ui.with_size((_, rows) => {
     has_legend = rows >= min_rows_for_legend
     ui.column(height: :fill, padding: (1, if has_legend { 1 } else { 0 }), () => {
@@ -180,8 +208,13 @@ fn review(member: Member, piece: Piece, up_next: Member) {
       }
     })
   })
+}
 
-  invitation(up_next)
+// This floats over the list of keys, since nothing else may have any room.
+fn ask_for_room(subject: Str) {
+  ui.overlay(:bottom_left, width: :fill, () => {
+    ui.text("The {subject} needs a larger window.", style: inks.trouble)
+  })
 }
 
 fn summary(member: Member, piece: Piece, ending: Ending) -> List<Run> {

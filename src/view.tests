@@ -296,6 +296,53 @@ test "the results have the graph and the next card, from 40 by 16 or 80 by 12 up
   expect unwrapped.contains("Pulls up to {pull} ms a beat, toward claps within {reach} ms.")
 }
 
+// Whether the results had a graph at this size before there were levels. This is their layout then.
+fn had_graph(size: (Int, Int), headline: Str, member: Member) -> Bool {
+  next = member.next()
+  var session = ui.Session.new(size)
+  frame = session.render((edit provider) => with ui.View = edit provider {
+    ui.column(height: :fill, padding: (1, 0), () => {
+      ui.column(padding: (1, 0), () => ui.text("\n{headline}"))
+      ui.with_size((columns, rows) => if columns >= 10 and rows >= 3 { ui.label("#") })
+      ui.panel("", padding: (1, 0), () => {
+        ui.text("{next.title}  {cast.describe(next)}")
+        ui.text("Pulls up to {next.pull} ms a beat, toward claps within {next.reach} ms.")
+      })
+    })
+
+    _ = ui.is_pressed(:enter, help: "play with {next.title}")
+    _ = ui.is_pressed(:right, help: "other partners")
+    _ = ui.is_pressed(:char('r'), help: "{member.title} again")
+    _ = ui.is_pressed(:char('m'), help: "mute")
+    _ = ui.is_pressed(:char('q'), help: "quit")
+    ui.key_help()
+  })
+
+  frame.text().contains("#")
+}
+
+fn asks_for_room(screen: Str) -> Bool { screen.words().list().join(" ").contains("larger window") }
+
+test "the graph appears wherever it used to, and otherwise the screen asks for room" {
+  columns = each(11, 12, 13, 16, 20, 24, 30, 39, 40, 50, 60, 71, 80, 100, 200)
+  var seat = after_a_lap()
+  headline = seat.screen().lines()[1].trim()
+  for rows in 5..if columns < 30 { 48 } else { 20 } {
+    seat.session.resize((columns, rows))
+    screen = seat.screen()
+    has_graph = screen.contains("1.00 ┤")
+    expect has_graph or not had_graph((columns, rows), headline, :ada)
+    expect asks_for_room(screen) != has_graph
+  }
+}
+
+test "the model of the old results needs the rows that they did" {
+  (columns, rows) = each((80, 10), (40, 14))
+  headline = "You stopped before lapping Ada.  1 clap to 1, in 0 s."
+  expect had_graph((columns, rows), headline, :ada)
+    and not had_graph((columns, rows - 1), headline, :ada)
+}
+
 test "an hour in unison still ends with its graph" {
   var app = App.new()
   app.start(:ada, 0)
