@@ -1,13 +1,18 @@
 // The state of the interface, and what the player can do to it. There are no ports here, so the
 // caller says what time it is, in milliseconds.
+import ./book { Book }
 import ./cast { Member }
+import ./levels { Level }
 import ./piece { Piece }
 
 pub type Stage = welcome | playing(Member, Piece) | reviewing(Member, Piece)
 
 pub type App {
   pub readonly stage: Stage = :welcome,
-  pub readonly up_next: Member = :ada,
+  pub readonly book: Book,
+  // The partner and the level that are on offer.
+  pub readonly up_next: Member,
+  pub readonly level: Level,
   pub readonly is_muted: Bool = false,
   // The time of the partner's latest clap that `take_sound` has seen.
   sounded: Int? = none,
@@ -19,15 +24,39 @@ pub type App {
   // The results are of a piece that's over, and that has a drift to draw.
   claim if @stage is :reviewing(_, piece) { piece.ending is not none and piece.has_begun() }
 
-pub fn App.new() -> App { App {} }
+  // Only an open level is ever offered or played.
+  claim @book.is_open(@up_next, @level)
+  claim if @stage is :playing(member, piece) { @book.is_open(member, piece.course.level) }
+  claim if @stage is :reviewing(member, piece) { @book.is_open(member, piece.course.level) }
 
-pub fn App.start(edit self, member: Member, now: Int) {
-  claim @stage is :playing(chosen, piece) and chosen == member and piece.partner.last == now
-
-  @stage = :playing(member, member.piece(now))
+pub fn App.new(take book: Book = Book.new()) -> App {
+  (up_next, level) = book.first_unlapped()
+  App { book, up_next, level }
 }
 
-pub fn App.offer(edit self, member: Member) { @up_next = member }
+pub fn App.start(edit self, member: Member, level: Level, now: Int) {
+  proved require @book.is_open(member, level)
+  claim @stage is :playing(chosen, piece)
+    and chosen == member
+    and piece.partner.last == now
+    and piece.course.level == level
+
+  @stage = :playing(member, member.piece(now, level))
+}
+
+// Plays the piece whose results are shown again.
+pub fn App.repeat(edit self, now: Int) {
+  if @stage is :reviewing(member, piece) { @start(member, piece.course.level, now) }
+}
+
+pub fn App.offer(edit self, member: Member) {
+  (@up_next, @level) = (member, @book.highest_open(member))
+}
+
+// Does nothing if there's no such level, or it's locked.
+pub fn App.offer_level(edit self, level: Level?) {
+  if level is some(wanted) and @book.is_open(@up_next, wanted) { @level = wanted }
+}
 
 pub fn App.toggle_sound(edit self) { @is_muted = not @is_muted }
 
@@ -72,9 +101,10 @@ pub fn App.finish(edit self, now: Int) {
   piece.advance(now)
   piece.stop()
   if piece.has_begun() {
-    (@stage, @up_next) = (:reviewing(member, piece), member.next())
+    @stage = :reviewing(member, piece)
+    @offer(member.next())
   } else {
-    (@stage, @up_next) = (:welcome, member)
+    (@stage, @up_next, @level) = (:welcome, member, piece.course.level)
   }
 }
 

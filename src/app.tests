@@ -6,7 +6,7 @@ const almost_a_lap: List<Int> = [750, 1500, 2250, 3000, 3563, 4125, 4875, 5625, 
 // the partner has made.
 fn stopped_at(now: Int, claps: [Int]) -> (piece.Ending?, Int) {
   var app = App.new()
-  app.start(:ada, 0)
+  app.start(:ada, :rehearsal, 0)
   for at in claps { app.clap(at) }
   app.finish(now)
   :reviewing(_, played) = app.stage else panic("there are no results")

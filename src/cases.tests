@@ -1,4 +1,8 @@
-// Claps with Ada that several tests share. She claps every 750 ms from 0, until she's tugged.
+// Claps and books that several tests share. The claps are with Ada, who claps every 750 ms from 0
+// until she's tugged.
+import ./book { Book }
+import ./cast { Member }
+import ./levels { Level }
 
 // These pass the opening hold of her concert.
 pub const opening: List<Int> = [750, 1500, 2250, 3000, 3750, 4500, 5250, 6000]
@@ -12,4 +16,14 @@ pub const smooth_lap: List<Int> = both_holds + [15_300, 15_975, 16_650, 17_325, 
 // A lap of her rehearsal in two jumps. Moving its sixth clap makes the score worse than 0.
 pub fn jumps(sixth: Int = 4125) -> List<Int> {
   [750, 1500, 2250, 3000, 3375, sixth, 4875, 5625, 6000]
+}
+
+// A book in which every partner has been lapped at these levels, with a score of 50.
+pub fn lapped_at(levels: [Level]) -> Book {
+  var book = Book.new()
+  for level in levels {
+    for member in Member.all { book.record(member, level, 50) }
+  }
+
+  book
 }

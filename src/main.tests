@@ -121,7 +121,7 @@ fn winning_claps(member: Member) -> List<Int> {
 // The results of these claps, in a game that drew no frames until it was over.
 fn results_of(member: Member, claps: [Int]) -> Text {
   var app = App.new(), session = ui.Session.new((80, 24))
-  app.start(member, 1000)
+  app.start(member, :rehearsal, 1000)
   for at in claps { app.clap(at) }
   app.finish(600_000)
   session.render((edit provider) => with ui.View = edit provider { view.show(edit app) }).text()

@@ -6,6 +6,7 @@ import ./cast { Member }
 import ./coach
 import ./graph
 import ./inks
+import ./levels
 import ./piece { Ending, Piece }
 import ./ring
 import ./words
@@ -29,7 +30,7 @@ const aim =
 
 const method =
   "Space is your clap. Start together, then edge ahead. At each holding point, keep the gap "
-    + "steady for four claps before you move on. Then meet your partner again, one clap up.\n\n"
+    + "steady for a run of claps before you move on. Then meet your partner again, one clap up.\n\n"
     + "Your clap lands where the ring's hand is, so aim for the yellow stretch. Inside the pink "
     + "arc, it tugs your partner after you."
 
@@ -37,9 +38,9 @@ const method =
 // `is_screen_behind` says that the terminal has yet to take an earlier frame.
 pub fn show(edit app: App, is_screen_behind: Bool = false) {
   ui.column(height: :fill, padding: (1, 0), () => match app.stage {
-    :welcome => welcome(app.up_next)
+    :welcome => welcome(app)
     :playing(member, piece) => performance(member, piece)
-    :reviewing(member, piece) => review(member, piece, app.up_next)
+    :reviewing(member, piece) => review(app, member, piece)
   })
 
   handle_events(edit app, ui.elapsed().ms(), is_screen_behind)
@@ -53,7 +54,7 @@ fn handle_events(edit app: App, now: Int, is_screen_behind: Bool) {
     // Space does nothing here, since the player may still be clapping.
     :reviewing(member, _) => {
       choose_partner(edit app, now)
-      if ui.is_pressed(:char('r'), help: "{member.title} again") { app.start(member, now) }
+      if ui.is_pressed(:char('r'), help: "{member.title} again") { app.repeat(now) }
     }
   }
 
@@ -65,9 +66,14 @@ fn handle_events(edit app: App, now: Int, is_screen_behind: Bool) {
 }
 
 fn choose_partner(edit app: App, now: Int) {
-  if ui.is_pressed(:enter, help: "play with {app.up_next.title}") { app.start(app.up_next, now) }
+  if ui.is_pressed(:enter, help: "play with {app.up_next.title}") {
+    app.start(app.up_next, app.level, now)
+  }
+
   if ui.is_pressed(:left) { app.offer(app.up_next.previous()) }
   if ui.is_pressed(:right, help: "other partners") { app.offer(app.up_next.next()) }
+  if ui.is_pressed(:up, help: "harder") { app.offer_level(app.level.above()) }
+  if ui.is_pressed(:down, help: "easier") { app.offer_level(app.level.below()) }
 }
 
 fn play(edit app: App, piece: Piece, now: Int, is_screen_behind: Bool) {
@@ -89,7 +95,7 @@ fn play(edit app: App, piece: Piece, now: Int, is_screen_behind: Bool) {
   if is_over and ui.after("bow", bow) { app.finish(now) }
 }
 
-fn welcome(up_next: Member) {
+fn welcome(app: App) {
   ui.column(height: :fill, gap: 1, padding: (1, 1), () => {
     ui.label("GAIN ONE CLAP", style: inks.strong)
     ui.text(aim)
@@ -101,7 +107,7 @@ fn welcome(up_next: Member) {
     ui.text(method)
   })
 
-  invitation(up_next)
+  invitation(app)
 }
 
 fn performance(member: Member, piece: Piece) {
@@ -111,6 +117,7 @@ fn performance(member: Member, piece: Piece) {
     ui.spacer()
     ui.canvas(width: :fixed(min(room, 2 * rows + 2)), (edit frame) => {
       ring.draw(edit frame, piece, member.title)
+      frame.put(0, 0, piece.course.level.title, inks.plain)
     })
 
     if has_sidebar { sidebar(member, piece) }
@@ -167,7 +174,7 @@ fn checklist(piece: Piece) {
   ui.label("  Meet again, one clap up", style: style)
 }
 
-fn review(member: Member, piece: Piece, up_next: Member) {
+fn review(app: App, member: Member, piece: Piece) {
   ending = piece.ending else panic("a piece is reviewed only once it has ended")
   ui.with_size((_, rows) => {
     is_roomy = rows >= min_rows_for_border
@@ -177,9 +184,9 @@ fn review(member: Member, piece: Piece, up_next: Member) {
     })
 
     graph_above(piece, () => if is_roomy {
-      invitation(up_next)
+      invitation(app)
     } else {
-      ui.column(padding: (1, 0), () => card(up_next))
+      ui.column(padding: (1, 0), () => offer_card(app))
     })
   })
 }
@@ -239,9 +246,17 @@ fn verdict(ending: Ending, member: Member) -> Run {
   Run { text: words.verdict(ending, member), style }
 }
 
-fn invitation(member: Member) {
-  title = "Your next partner ({Int(member) + 1} of {Member.all.size})"
-  ui.panel(title, padding: (1, 0), () => card(member))
+fn invitation(app: App) {
+  title = "Your next partner ({Int(app.up_next) + 1} of {Member.all.size})"
+  ui.panel(title, padding: (1, 0), () => offer_card(app))
+}
+
+fn offer_card(app: App) {
+  card(app.up_next)
+  ui.styled_text([
+    Run { text: app.level.title, style: inks.strong },
+    Run { text: "  {levels.describe(app.level)}" },
+  ])
 }
 
 fn card(member: Member) {

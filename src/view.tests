@@ -1,14 +1,19 @@
+import ./book { Book }
+import ./cases { lapped_at, opening }
+import ./levels { Level }
 import ./players { Player }
 
 const escape = "\x1b"
+const up = "\x1b[A"
+const down = "\x1b[B"
 const right = "\x1b[C"
 const left = "\x1b[D"
 
 // The game on a screen with no terminal, and the time there.
 type Seat { app: App, session: ui.Session, now: Int = 0 }
 
-fn Seat.new(size: (Int, Int) = (80, 24)) -> Seat {
-  var seat = Seat { app: App.new(), session: ui.Session.new(size) }
+fn Seat.new(size: (Int, Int) = (80, 24), book: Book = Book.new()) -> Seat {
+  var seat = Seat { app: App.new(book), session: ui.Session.new(size) }
   _ = seat.screen()
   seat
 }
@@ -37,6 +42,16 @@ fn Seat.play(edit self, claps: Int = 100) {
     :playing(_, piece) = @app.stage else return
     if piece.ending is not none { return }
     @wait(player.next_clap(piece) - @now)
+    @press(" ")
+  }
+}
+
+// Presses the key that starts a piece, and claps at these times after it.
+fn Seat.perform(edit self, key: Str, claps: [Int]) {
+  start = @now
+  @press(key)
+  for at in claps {
+    @wait(start + at - @now)
     @press(" ")
   }
 }
@@ -160,8 +175,8 @@ test "a piece stays on the screen for 1.5 s after it ends, whatever claps follow
 }
 
 test "however a piece ends, its graph stays up while the player claps on" {
-  ending = each(Ending.all.filter(it => it != :lurched))
-  var seat = Seat.new()
+  ending = each(Ending.all)
+  var seat = Seat.new(book: lapped_at(if ending is :lurched { [:rehearsal] } else { [] }))
   seat.press("\r")
   match ending {
     :lapped => seat.play()
@@ -170,7 +185,8 @@ test "however a piece ends, its graph stays up while the player claps on" {
       seat.wait(2250)
     }
     :ran_away => seat.press("     ")
-    :stopped | :lurched => seat.press(" " + escape)
+    :lurched => seat.perform("", opening + [6629])
+    :stopped => seat.press(" " + escape)
   }
 
   seat.wait(1500)
@@ -270,18 +286,22 @@ type Rows = Int where 12 <= it <= 30
 
 test "the results have the graph and the next card, from 40 by 16 or 80 by 12 up" (
   member: Member,
+  drawn_level: Level,
   ending: Ending,
   columns: Columns,
   rows: Rows,
 ) {
-  if ending is :lurched { return }  // The screen can't start a concert yet.
-  var app = App.new(), piece = member.piece(0), player = Player.new(1, 15.0)
+  level = if ending is :lurched and drawn_level is :rehearsal { Level.concert } else { drawn_level }
+  var app = App.new(lapped_at(Level.all[..Int(level)]))
+  var piece = member.piece(0, level)
+  var player = Player.new(1, 15.0)
   player.play(edit piece)
-  app.start(member, 0)
+  app.start(member, level, 0)
   claps: List<Int> = match ending {
     :lapped => piece.claps.map(clap => clap.at)
     :ran_away => [0, 0, 0, 0, 0]
-    :left_behind | :lurched | :stopped => [0]
+    :lurched => List.filled_by(9, beat => member.period * min(beat, 7))
+    :left_behind | :stopped => [0]
   }
 
   for at in claps { app.clap(at) }
@@ -294,6 +314,7 @@ test "the results have the graph and the next card, from 40 by 16 or 80 by 12 up
   (_, _, pull, reach) = cards[Int(member.next())]
   unwrapped = screen.replace("│", " ").words().list().join(" ")
   expect unwrapped.contains("Pulls up to {pull} ms a beat, toward claps within {reach} ms.")
+  expect unwrapped.contains("{level.title} {levels.describe(level)}")
 }
 
 // Whether the results had a graph at this size before there were levels. This is their layout then.
@@ -345,7 +366,7 @@ test "the model of the old results needs the rows that they did" {
 
 test "an hour in unison still ends with its graph" {
   var app = App.new()
-  app.start(:ada, 0)
+  app.start(:ada, :rehearsal, 0)
   for beat in 0..=4800 { app.clap(750 * beat) }
   app.finish(3_600_000)
   var seat = Seat { app, session: ui.Session.new((80, 24)) }
@@ -355,11 +376,26 @@ test "an hour in unison still ends with its graph" {
 
 type Pause = Int where 0 <= it <= 3000
 type Side = Int where 0 <= it <= 100
-type Step = clap(Pause) | wait(Pause) | flurry | enter | again | stop | other | resize(Side, Side)
+
+type Step =
+  | clap(Pause)
+  | wait(Pause)
+  | flurry
+  | enter
+  | again
+  | stop
+  | other
+  | harder
+  | easier
+  | resize(Side, Side)
+
 type Steps = List<Step> where it.size <= 20
 
-test "whatever the keys and the screen's size, a piece ends with a new partner" (steps: Steps) {
-  var seat = Seat.new()
+test "whatever the keys and the screen's size, a piece ends with a new partner" (
+  steps: Steps,
+  lapped: Level,
+) {
+  var seat = Seat.new(book: lapped_at(Level.all[..Int(lapped)]))
   seat.press("\r")
   for step in steps {
     was_playing = seat.app.stage is :playing(_, _)
@@ -374,6 +410,8 @@ test "whatever the keys and the screen's size, a piece ends with a new partner" 
       :again => seat.press("r")
       :stop => seat.press(escape)
       :other => seat.press(right)
+      :harder => seat.press(up)
+      :easier => seat.press(down)
       :resize(columns, rows) => seat.session.resize((columns, rows))
     }
 
@@ -383,4 +421,73 @@ test "whatever the keys and the screen's size, a piece ends with a new partner" 
   }
 
   expect seat.screen() succeeds
+}
+
+// Whether the card is this partner's, at this level and no other.
+fn Seat.offers(edit self, member: Member, level: Level) -> Bool {
+  screen = @screen()
+  @shows_card(Int(member))
+    and screen.contains("│ {level.title}  {levels.describe(level)}")
+    and Level.all.count(other => screen.contains(other.title)) == 1
+}
+
+test "with no book, Up and Down change nothing" {
+  var seat = Seat.new()
+  before = seat.screen()
+  seat.press(each(up, down))
+  expect seat.offers(:ada, :rehearsal) and seat.screen() == before
+}
+
+test "Up and Down choose among the open levels, and stop at the ends" {
+  var book = lapped_at([:rehearsal])
+  book.record(:bram, :concert, 50)
+  var seat = Seat.new(book: book)
+  for (key, member, level) in [
+    (up, Member.ada, Level.concert),
+    (down, Member.ada, Level.rehearsal),
+    (down, Member.ada, Level.rehearsal),
+    (right, Member.bram, Level.encore),
+    (up, Member.bram, Level.encore),
+    (down, Member.bram, Level.concert),
+    (down, Member.bram, Level.rehearsal),
+    (up, Member.bram, Level.concert),
+    (left, Member.ada, Level.concert),
+  ] {
+    seat.press(key)
+    expect seat.offers(member, level)
+  }
+}
+
+test "the level on the card is played and named, and r repeats it" {
+  steps_down = each(0..3)
+  level = Level.all[2 - steps_down]
+  var seat = Seat.new(each((80, 24), (40, 16)), lapped_at(Level.all))
+  seat.press(down.repeat(steps_down) + "\r ")
+  expect seat.piece().course.level == level and seat.screen().contains(level.title)
+  seat.press(escape)
+  expect seat.app.up_next == :bram and seat.app.level == :encore
+  seat.press(right + down + "r")
+  expect seat.app.stage is :playing(:ada, piece) and piece.course.level == level
+
+  // Backing out keeps the choice.
+  seat.press(escape)
+  expect seat.app.up_next == :ada and seat.app.level == level
+}
+
+test "a concert's holds fit the sidebar" {
+  var seat = Seat.new(book: lapped_at([:rehearsal]))
+  seat.perform("\r", opening[..3])
+  screen = seat.screen()
+  expect screen.contains("Start together  ●●●○○○○○")
+    and screen.contains("1 Hold 0.50       ○○○○○○○○")
+}
+
+test "the results of a lurch say so, and mark it on the graph" {
+  var seat = Seat.new(book: lapped_at([:rehearsal]))
+  seat.perform("\r", opening + [6629])
+  seat.wait(1500)
+  screen = seat.screen()
+  expect screen.contains("You lurched, and lost to Ada.  9 claps to 8")
+    and screen.contains("1.00 ┤")
+  expect screen.count("✗") == 2 and screen.contains("✗ lurch") and seat.offers(:bram, :concert)
 }
