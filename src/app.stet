@@ -4,12 +4,27 @@ import ./book { Book }
 import ./cast { Member }
 import ./levels { Level }
 import ./piece { Piece }
+import ./score { Score }
 
 pub type Stage = welcome | playing(Member, Piece) | reviewing(Member, Piece)
+
+// `to_beat` is the best score before this one.
+pub data Lap { score: Score, to_beat: Score? }
+
+// Whether the piece on the screen is a lap of this member at this level, with this score.
+spec fn shows_lap(stage: Stage, member: Member, level: Level, points: Score?) -> Bool {
+  stage is (:playing(partner, piece) | :reviewing(partner, piece))
+    and partner == member
+    and piece.course.level == level
+    and piece.ending == :lapped
+    and points == score.of(piece.course)
+}
 
 pub type App {
   pub readonly stage: Stage = :welcome,
   pub readonly book: Book,
+  // This is none unless the piece on the screen was lapped.
+  pub readonly lap: Lap? = none,
   // The partner and the level that are on offer.
   pub readonly up_next: Member,
   pub readonly level: Level,
@@ -29,9 +44,30 @@ pub type App {
   claim if @stage is :playing(member, piece) { @book.is_open(member, piece.course.level) }
   claim if @stage is :reviewing(member, piece) { @book.is_open(member, piece.course.level) }
 
-pub fn App.new(take book: Book = Book.new()) -> App {
-  (up_next, level) = book.first_unlapped()
-  App { book, up_next, level }
+  // A lap is in the book from the moment that it's made.
+  claim if @stage is (:playing(member, piece) | :reviewing(member, piece)) {
+    if piece.ending == :lapped {
+      @lap is some(lap)
+        and lap.score == score.of(piece.course)
+        and @book.best(member, piece.course.level) is some(best)
+        and best <= lap.score
+    } else {
+      @lap is none
+    }
+  }
+
+  // No best is lost or made worse, and the only entry that changes is that of a lap just made.
+  claim every method { book.keeps_bests(old @book, @book) }
+  claim every method {
+    every member: Member, level: Level {
+      @book.best(member, level) == (old @book).best(member, level)
+        or shows_lap(@stage, member, level, @book.best(member, level))
+    }
+  }
+
+pub fn App.new(take laps: Book = Book.new()) -> App {
+  (up_next, level) = laps.first_unlapped()
+  App { book: laps, up_next, level }
 }
 
 pub fn App.start(edit self, member: Member, level: Level, now: Int) {
@@ -41,7 +77,7 @@ pub fn App.start(edit self, member: Member, level: Level, now: Int) {
     and piece.partner.last == now
     and piece.course.level == level
 
-  @stage = :playing(member, member.piece(now, level))
+  (@stage, @lap) = (:playing(member, member.piece(now, level)), none)
 }
 
 // Plays the piece whose results are shown again.
@@ -68,15 +104,29 @@ pub fn App.take_sound(edit self) -> Bool {
   is_new and not @is_muted
 }
 
+// Scores the piece and enters it in the book, if it's a lap.
+fn enter_lap(edit laps: Book, member: Member, piece: Piece) -> Lap? {
+  if piece.ending != :lapped { return none }
+  lap = Lap { score: score.of(piece.course), to_beat: laps.best(member, piece.course.level) }
+  laps.record(member, piece.course.level, lap.score)
+  lap
+}
+
 pub fn App.advance(edit self, now: Int) {
-  if edit @stage is :playing(_, piece) { piece.advance(now) }
+  if edit @stage is :playing(member, piece) {
+    piece.advance(now)
+    if @lap is none { @lap = enter_lap(edit @book, member, piece) }
+  }
 }
 
 pub fn App.clap(edit self, now: Int) {
   // Outside a piece, a clap does nothing, so it can't dismiss the results.
   claim if old @stage is not :playing(_, _) { identical(self, old self) }
 
-  if edit @stage is :playing(_, piece) { piece.clap(now) }
+  if edit @stage is :playing(member, piece) {
+    piece.clap(now)
+    if @lap is none { @lap = enter_lap(edit @book, member, piece) }
+  }
 }
 
 // Leaves the piece for its results, and offers the next partner. If the player never joined in,
@@ -96,9 +146,9 @@ pub fn App.finish(edit self, now: Int) {
       }
   }
 
+  @advance(now)
   :playing(member, played) = @stage else return
   var piece = copy played
-  piece.advance(now)
   piece.stop()
   if piece.has_begun() {
     @stage = :reviewing(member, piece)

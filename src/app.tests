@@ -13,6 +13,22 @@ fn stopped_at(now: Int, claps: [Int]) -> (piece.Ending?, Int) {
   (played.ending, played.partner_claps.size)
 }
 
+test "a lap that the partner's clap completes is entered, whatever brings the piece up to date" {
+  var app = App.new()
+  app.start(:ada, :rehearsal, 0)
+  for at in almost_a_lap { app.clap(at) }
+  app.advance(7489)
+  expect app.book.count_laps() == 0
+  match each(0..3) {
+    0 => app.advance(7490)
+    1 => app.clap(7490)
+    else => app.finish(7490)
+  }
+
+  app.finish(9000)
+  expect app.book.best(:ada, :rehearsal) == 0 and app.lap == Lap { score: 0, to_beat: none }
+}
+
 test stopped_at {
   749, [0]           => (:stopped, 1)
   750, [0]           => (:stopped, 2)

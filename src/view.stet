@@ -1,7 +1,8 @@
 // What the screen shows, and what each key does.
 import extra/term_ui as ui
 import extra/tui { Run }
-import ./app { App }
+import ./app { App, Lap }
+import ./book
 import ./cast { Member }
 import ./coach
 import ./graph
@@ -33,6 +34,8 @@ const method =
     + "steady for a run of claps before you move on. Then meet your partner again, one clap up.\n\n"
     + "Your clap lands where the ring's hand is, so aim for the yellow stretch. Inside the pink "
     + "arc, it tugs your partner after you."
+
+const congratulations = "Congratulations on all {book.size} laps!"
 
 // This runs again after every key or timer, so it changes the state only inside a handler.
 // `is_screen_behind` says that the terminal has yet to take an earlier frame.
@@ -181,6 +184,8 @@ fn review(app: App, member: Member, piece: Piece) {
     ui.column(padding: (1, 0), () => {
       if is_roomy { ui.label("") }
       ui.styled_text(summary(member, piece, ending))
+      runs = remarks(app)
+      if not runs.is_empty() { ui.styled_text(runs) }
     })
 
     graph_above(piece, () => if is_roomy {
@@ -239,6 +244,22 @@ fn summary(member: Member, piece: Piece, ending: Ending) -> List<Run> {
   }
 
   runs
+}
+
+// What the results say of the score and the book.
+fn remarks(app: App) -> List<Run> {
+  var runs = List<Run>()
+  if app.lap is some(lap) { runs.push(score_remark(lap)) }
+  if app.book.is_full() { runs.push(Run { text: congratulations, style: inks.goal }) }
+  runs
+}
+
+fn score_remark(lap: Lap) -> Run {
+  if lap.to_beat is some(best) and best <= lap.score {
+    Run { text: "Score {lap.score}, with {best} to beat.  " }
+  } else {
+    Run { text: "Score {lap.score}, a new best!  ", style: inks.done }
+  }
 }
 
 fn verdict(ending: Ending, member: Member) -> Run {

@@ -1,5 +1,5 @@
 import ./book { Book }
-import ./cases { lapped_at, opening }
+import ./cases { both_holds, jumps, lapped_at, opening, smooth_lap }
 import ./levels { Level }
 import ./players { Player }
 
@@ -54,6 +54,14 @@ fn Seat.perform(edit self, key: Str, claps: [Int]) {
     @wait(start + at - @now)
     @press(" ")
   }
+}
+
+// Performs a piece, and returns its results.
+fn Seat.results(edit self, key: Str, claps: [Int]) -> Text {
+  @perform(key, claps)
+  @wait(50)
+  @wait(1500)
+  @screen()
 }
 
 fn after_a_lap(size: (Int, Int) = (80, 24)) -> Seat {
@@ -346,7 +354,10 @@ fn asks_for_room(screen: Str) -> Bool { screen.words().list().join(" ").contains
 
 test "the graph appears wherever it used to, and otherwise the screen asks for room" {
   columns = each(11, 12, 13, 16, 20, 24, 30, 39, 40, 50, 60, 71, 80, 100, 200)
-  var seat = after_a_lap()
+
+  // These results have the most to say.
+  var seat = Seat.new(book: lapped_at(Level.all))
+  _ = seat.results("\r", smooth_lap)
   headline = seat.screen().lines()[1].trim()
   for rows in 5..if columns < 30 { 48 } else { 20 } {
     seat.session.resize((columns, rows))
@@ -484,10 +495,58 @@ test "a concert's holds fit the sidebar" {
 
 test "the results of a lurch say so, and mark it on the graph" {
   var seat = Seat.new(book: lapped_at([:rehearsal]))
-  seat.perform("\r", opening + [6629])
-  seat.wait(1500)
-  screen = seat.screen()
+  screen = seat.results("\r", opening + [6629])
   expect screen.contains("You lurched, and lost to Ada.  9 claps to 8")
     and screen.contains("1.00 ┤")
   expect screen.count("✗") == 2 and screen.contains("✗ lurch") and seat.offers(:bram, :concert)
+}
+
+test "a first lap is a new best, and opens that partner's concert" {
+  var seat = Seat.new()
+  screen = seat.results("\r", jumps(4155))
+  expect screen.contains("9 claps to 8") and screen.contains("★★☆")
+  expect screen.contains("Score 5, a new best!") and seat.offers(:bram, :rehearsal)
+  seat.press(left)
+  expect seat.offers(:ada, :concert)
+  seat.press(down)
+  expect seat.offers(:ada, :rehearsal)
+}
+
+test "a lower score is a new best, and a tie or a higher one has the best to beat" {
+  var seat = Seat.new()
+  _ = seat.results("\r", jumps(4155))
+  expect seat.results("r", jumps(4128)).contains("Score 1, a new best!")
+  expect seat.results("r", jumps(4128)).contains("Score 1, with 1 to beat.")
+  expect seat.results("r", jumps(4155)).contains("Score 5, with 1 to beat.")
+
+  before = copy seat.app.book
+  seat.perform("r", jumps()[..8])
+  seat.press(escape)
+  expect seat.screen().contains("You stopped") and not seat.screen().contains("Score")
+  expect seat.app.book == before and before.best(:ada, :rehearsal) == 1
+}
+
+test "a smooth lap of a concert opens the encore, which it laps too" {
+  var seat = Seat.new(book: lapped_at([:rehearsal]))
+  for (key, level) in [("\r", Level.concert), (left + "\r", Level.encore)] {
+    screen = seat.results(key, smooth_lap)
+    expect screen.contains("You lapped Ada!  25 claps to 24") and screen.contains("★★★")
+    expect screen.contains("Score 8, a new best!") and seat.app.book.best(:ada, level) == 8
+  }
+}
+
+test "a lurch into place has no score, and leaves the book as it was" {
+  var seat = Seat.new(book: lapped_at([:rehearsal]))
+  screen = seat.results("\r", both_holds + [14_988])
+  expect screen.contains("You lurched, and lost to Ada.  21 claps to 20")
+  expect not screen.contains("Score") and seat.app.book == lapped_at([:rehearsal])
+}
+
+test "the results congratulate the player from the 18th lap on" {
+  var book = lapped_at([:rehearsal, :concert])
+  for member in Member.all[1..] { book.record(member, :encore, 50) }
+  var seat = Seat.new(each((80, 24), (40, 16), (80, 12)), book)
+  expect not seat.results("\r", opening + [6629]).contains("Congratulations")
+  expect seat.results("r", smooth_lap).contains("Congratulations")
+  expect seat.results("r", opening + [6629]).contains("Congratulations")
 }
