@@ -28,6 +28,8 @@ pub type App {
   // The partner and the level that are on offer.
   pub readonly up_next: Member,
   pub readonly level: Level,
+  // The book covers the welcome or the results, which stay as they were.
+  pub readonly is_book_shown: Bool = false,
   pub readonly is_muted: Bool = false,
   // The time of the partner's latest clap that `take_sound` has seen.
   sounded: Int? = none,
@@ -93,6 +95,8 @@ pub fn App.offer(edit self, member: Member) {
 pub fn App.offer_level(edit self, level: Level?) {
   if level is some(wanted) and @book.is_open(@up_next, wanted) { @level = wanted }
 }
+
+pub fn App.toggle_book(edit self) { @is_book_shown = not @is_book_shown }
 
 pub fn App.toggle_sound(edit self) { @is_muted = not @is_muted }
 

@@ -2,7 +2,8 @@
 import extra/term_ui as ui
 import extra/tui { Run }
 import ./app { App, Lap }
-import ./book
+import ./book { Book }
+import ./book_page
 import ./cast { Member }
 import ./coach
 import ./graph
@@ -35,12 +36,11 @@ const method =
     + "Your clap lands where the ring's hand is, so aim for the yellow stretch. Inside the pink "
     + "arc, it tugs your partner after you."
 
-const congratulations = "Congratulations on all {book.size} laps!"
-
 // This runs again after every key or timer, so it changes the state only inside a handler.
 // `is_screen_behind` says that the terminal has yet to take an earlier frame.
 pub fn show(edit app: App, is_screen_behind: Bool = false) {
   ui.column(height: :fill, padding: (1, 0), () => match app.stage {
+    _ if app.is_book_shown => best_laps(app.book)
     :welcome => welcome(app)
     :playing(member, piece) => performance(member, piece)
     :reviewing(member, piece) => review(app, member, piece)
@@ -52,6 +52,9 @@ pub fn show(edit app: App, is_screen_behind: Bool = false) {
 
 fn handle_events(edit app: App, now: Int, is_screen_behind: Bool) {
   match app.stage {
+    _ if app.is_book_shown => {
+      if ui.is_pressed(:char('b'), help: "back") or ui.is_pressed(:escape) { app.toggle_book() }
+    }
     :welcome => choose_partner(edit app, now)
     :playing(_, piece) => play(edit app, piece, now, is_screen_behind)
     // Space does nothing here, since the player may still be clapping.
@@ -77,6 +80,7 @@ fn choose_partner(edit app: App, now: Int) {
   if ui.is_pressed(:right, help: "other partners") { app.offer(app.up_next.next()) }
   if ui.is_pressed(:up, help: "harder") { app.offer_level(app.level.above()) }
   if ui.is_pressed(:down, help: "easier") { app.offer_level(app.level.below()) }
+  if ui.is_pressed(:char('b'), help: "book") { app.toggle_book() }
 }
 
 fn play(edit app: App, piece: Piece, now: Int, is_screen_behind: Bool) {
@@ -111,6 +115,20 @@ fn welcome(app: App) {
   })
 
   invitation(app)
+}
+
+fn best_laps(laps: Book) {
+  ui.with_size((columns, rows) => {
+    if columns < book_page.columns or rows < book_page.rows(laps) { return ask_for_room("book") }
+    ui.spacer()
+    ui.row(() => {
+      ui.spacer()
+      book_page.show(laps)
+      ui.spacer()
+    })
+
+    ui.spacer()
+  })
 }
 
 fn performance(member: Member, piece: Piece) {
@@ -250,7 +268,10 @@ fn summary(member: Member, piece: Piece, ending: Ending) -> List<Run> {
 fn remarks(app: App) -> List<Run> {
   var runs = List<Run>()
   if app.lap is some(lap) { runs.push(score_remark(lap)) }
-  if app.book.is_full() { runs.push(Run { text: congratulations, style: inks.goal }) }
+  if app.book.is_full() {
+    runs.push(Run { text: words.congratulations, style: inks.goal })
+  }
+
   runs
 }
 

@@ -1,4 +1,3 @@
-import ./book { Book }
 import ./cases { both_holds, jumps, lapped_at, opening, smooth_lap }
 import ./levels { Level }
 import ./players { Player }
@@ -398,6 +397,7 @@ type Step =
   | other
   | harder
   | easier
+  | look_up
   | resize(Side, Side)
 
 type Steps = List<Step> where it.size <= 20
@@ -423,6 +423,7 @@ test "whatever the keys and the screen's size, a piece ends with a new partner" 
       :other => seat.press(right)
       :harder => seat.press(up)
       :easier => seat.press(down)
+      :look_up => seat.press("b")
       :resize(columns, rows) => seat.session.resize((columns, rows))
     }
 
@@ -549,4 +550,69 @@ test "the results congratulate the player from the 18th lap on" {
   expect not seat.results("\r", opening + [6629]).contains("Congratulations")
   expect seat.results("r", smooth_lap).contains("Congratulations")
   expect seat.results("r", opening + [6629]).contains("Congratulations")
+}
+
+// The lines inside the book's border, with one space between their words.
+fn Seat.book_lines(edit self) -> List<Text> {
+  screen = @screen()
+  inside = screen.lines().filter(line => line.contains("│"))
+  inside.map(line => line.replace("│", " ").words().list().join(" "))
+}
+
+test "an empty book has six rehearsals open and twelve entries locked" {
+  var seat = Seat.new()
+  seat.press("b")
+  lines = seat.book_lines()
+  expect lines[0] == "Rehearsal Concert Encore"
+  expect lines[1..7] == cards.map(card => "{card.0} open locked locked")
+  expect lines[7..] == ["0 of 18 lapped. Lower is better."]
+}
+
+test "the book has each best under its partner and level" {
+  var book = Book.new()
+  book.record(:ada, :rehearsal, 0)
+  book.record(:dov, :rehearsal, 12)
+  book.record(:dov, :concert, 125)
+  var seat = Seat.new(book: book)
+  seat.press("b")
+  expect seat.book_lines()[1..] == [
+    "Ada 0 open locked",
+    "Bram open locked locked",
+    "Cleo open locked locked",
+    "Dov 12 125 open",
+    "Elsa open locked locked",
+    "Fitz open locked locked",
+    "3 of 18 lapped. Lower is better.",
+  ]
+}
+
+test "b or Esc goes back from the book to the same screen, whatever was pressed there" {
+  var seat = Seat.new(book: lapped_at([:rehearsal]))
+  if each(false, true) { _ = seat.results("\r", smooth_lap) }
+  seat.press(right + down)
+  before = seat.screen()
+  seat.press("b \rr" + right + up)
+  expect seat.screen().contains("Your best laps")
+  seat.press(each("b", escape))
+  expect seat.screen() == before
+}
+
+test "b does nothing during a piece" {
+  var seat = Seat.new()
+  seat.press("\r b")
+  expect seat.screen().contains("Claps: you 1")
+  seat.press(escape)
+  expect seat.screen().contains("You stopped")
+}
+
+test "a full book congratulates the player, or else asks for room" {
+  (columns, rows) = (each(20, 39, 40, 80), each(5, 11, 12, 24))
+  var seat = Seat.new((columns, rows), lapped_at(Level.all))
+  seat.press("b")
+  fits = columns >= 40 and rows >= 12
+  expect asks_for_room(seat.screen()) != fits
+  if fits {
+    expect seat.book_lines()[6..]
+      == ["Fitz 50 50 50", "18 of 18 lapped. Lower is better.", "Congratulations on all 18 laps!"]
+  }
 }

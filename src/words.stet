@@ -1,7 +1,10 @@
 // Numbers and endings, as the player reads them.
+import ./book
 import ./cast { Member }
 import ./holds { Course }
 import ./piece { Ending }
+
+pub const congratulations = "Congratulations on all {book.size} laps!"
 
 // A gap as a number of beats, such as 0.25.
 pub fn beats(gap: Int) -> Text {
