@@ -1,4 +1,5 @@
 // The player's best score with each partner at each level, and the levels that those laps open.
+import json { Json }
 import ./cast { Member }
 import ./levels { Level }
 import ./score { Score }
@@ -6,6 +7,8 @@ import ./score { Score }
 pub const size = Member.all.size * Level.all.size
 
 pub type Book { best_laps: Map<(Member, Level), Score> }
+
+pub Book is Json { is_saved = true }
 
 pub fn Book.new() -> Book {
   claim every member: Member, level: Level { result.best(member, level) is none }
