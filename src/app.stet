@@ -8,8 +8,10 @@ import ./score { Score }
 
 pub type Stage = welcome | playing(Member, Piece) | reviewing(Member, Piece)
 
+pub type Saving = due | saved | failed
+
 // `to_beat` is the best score before this one.
-pub data Lap { score: Score, to_beat: Score? }
+pub data Lap { score: Score, to_beat: Score?, saving: Saving = :due }
 
 // Whether the piece on the screen is a lap of this member at this level, with this score.
 spec fn shows_lap(stage: Stage, member: Member, level: Level, points: Score?) -> Bool {
@@ -58,9 +60,10 @@ pub type App {
     }
   }
 
-  // No best is lost or made worse, and the only entry that changes is that of a lap just made.
+  // No best is lost or made worse. Apart from those that come from the file, the only entry that
+  // changes is that of a lap just made.
   claim every method { book.keeps_bests(old @book, @book) }
-  claim every method {
+  claim every method except [note_saved] {
     every member: Member, level: Level {
       @book.best(member, level) == (old @book).best(member, level)
         or shows_lap(@stage, member, level, @book.best(member, level))
@@ -131,6 +134,24 @@ pub fn App.clap(edit self, now: Int) {
     piece.clap(now)
     if @lap is none { @lap = enter_lap(edit @book, member, piece) }
   }
+}
+
+pub fn App.needs_saving(self) -> Bool { @lap?.saving == :due }
+
+// `found` is what the file held before the save, which may have another game's laps. It's none if
+// the save failed.
+pub fn App.note_saved(edit self, found: Book?) {
+  claim book.comes_from(@book, old @book, found else old @book)
+
+  (:playing(member, piece) | :reviewing(member, piece)) = @stage else return
+  edit lap = @lap else return
+  lap.saving = if found is none { :failed } else { :saved }
+  theirs = found else return
+  if theirs.best(member, piece.course.level) is some(best) {
+    lap.to_beat = min(best, lap.to_beat else best)
+  }
+
+  @book.merge(theirs)
 }
 
 // Leaves the piece for its results, and offers the next partner. If the player never joined in,

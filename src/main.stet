@@ -4,14 +4,21 @@
 import cli
 import io
 import screen_io { ScreenIo }
+import settings
 import terminal
 import extra/term_ui as ui
 import ./app { App }
+import ./book { Book }
+import ./book_file
 import ./outbox { Backlog }
 import ./view
 
 // Clap slightly faster than your partner, until you have lapped them by exactly one beat.
-data Options is cli.Cli {}
+data Options {
+  book: cli.File?,  // keep your best laps here, and not in ~/.gain-one-clap.json
+}
+
+Options is cli.Cli { book as "--book PATH" }
 
 // How long the program has to finish after a signal such as SIGTERM.
 const time_to_stop = 5s
@@ -19,8 +26,20 @@ const time_to_stop = 5s
 // The terminal's bell is the sound of the partner's clap.
 const bell = "\x07"
 
+// This is none if the player has no home folder, and hasn't named a file.
+fn book_path(options: Options) -> Path? {
+  options.book?.path() else settings.path("HOME/.gain-one-clap.json")
+}
+
+// A signal that arrives meanwhile waits for this.
+fn save_lap(edit app: App, path: Path?) {
+  file = path else return app.note_saved(none)
+  found = as_cleanup(() => book_file.save(file, app.book)) catch _ { return app.note_saved(none) }
+  app.note_saved(found)
+}
+
 // Runs the view until it ends. Its output is deferred, so that a slow terminal never delays a key.
-fn run_view(edit app: App) -> ui.Ending {
+fn run_view(edit app: App, path: Path?) -> ui.Ending {
   with ScreenIo = outbox.Deferred {} {
     ui.run(
       edit app,
@@ -29,16 +48,19 @@ fn run_view(edit app: App) -> ui.Ending {
       (edit draft, edit provider) => with ui.View = edit provider {
         view.show(edit draft, is_screen_behind: not Backlog.is_empty())
         if draft.take_sound() { ScreenIo.write(bell) }
+
+        // This comes before the next key is read, so quitting can't overtake it.
+        if draft.needs_saving() { save_lap(edit draft, path) }
       },
     )
   }
 }
 
 // Takes over the terminal, runs the view until it ends, and then puts the terminal back.
-fn run_on_screen(edit app: App) -> ui.Ending {
+fn run_on_screen(edit app: App, path: Path?) -> ui.Ending {
   (ending, received) = terminal.full_screen(time_to_stop, screen => {
     with ScreenIo = screen.io(), Backlog = outbox.Unsent.new() {
-      outbox.send_during(() => run_view(edit app))
+      outbox.send_during(() => run_view(edit app, path))
     }
   })
 
@@ -48,9 +70,20 @@ fn run_on_screen(edit app: App) -> ui.Ending {
 }
 
 fn main() -> u8 {
-  _ = cli.read<Options>("gain-one-clap") catch e { return cli.report(e) }
-  var app = App.new()
-  ending = run_on_screen(edit app) catch e {
+  options = cli.read<Options>("gain-one-clap") catch e { return cli.report(e) }
+  path = book_path(options)
+  var laps = Book.new()
+  if path is some(file) {
+    laps = book_file.load(file) catch e {
+      return match e {
+        io.Error(problem) => io.report(1, "gain-one-clap: can't read the book {problem}")
+        else => io.report(1, "gain-one-clap: {file.display()} isn't a book of laps")
+      }
+    }
+  }
+
+  var app = App.new(laps)
+  ending = run_on_screen(edit app, path) catch e {
     return io.report(1, "gain-one-clap: can't use the terminal: {e}")
   }
 

@@ -1,13 +1,21 @@
 // These tests run the real main on a fake terminal. Time is simulated, so waiting takes no time.
 import sim
 import sockets { FakeSignals }
-import system { FakeEnv, FakeLog, FakeStdin, FakeStdout }
+import system { FakeDisk, FakeEnv, FakeLog, FakeStdin, FakeStdout }
 import unix { FakeTerminal }
+import ./cases { jumps }
 import ./cast { Member }
 import ./players { Player }
 import ./terminals { SlowTerminal }
 
-with Env = FakeEnv.new(),
+fn disk_with_home() -> FakeDisk {
+  var disk = FakeDisk.new()
+  disk.folders["/home/me"] = true
+  disk
+}
+
+with Env = FakeEnv { vars: Map.of_pairs([("HOME", "/home/me")]) },
+  Fs, Disk, FileInfo, FileControl = disk_with_home(),
   Log = FakeLog.new(),
   Signals = FakeSignals.new(),
   Stdin = FakeStdin { input: [], stays_open: true },
@@ -214,4 +222,48 @@ test "the bell rings at the partner's clap, and not at the next frame"
   expect main() == 0
   rung = Stdout.taken.filter(((_, data)) => data.has(7)).map(((at, _)) => at)
   expect rung == [1000, 1750, 2500, 3250]
+}
+
+const home_book = "/home/me/.gain-one-clap.json"
+
+fn saved_score() -> Int? { book_file.load(home_book).best(:ada, :rehearsal) }
+
+// Starts a piece at `start`, and claps at these times after it.
+fn perform_at(start: Int, key: Str, claps: [Int]) {
+  press_at(start, key)
+  for at in claps { press_at(start + at, " ") }
+}
+
+test "a lap is in the home folder, however soon the game ends after it" {
+  run_as_written()
+  sim.set_max_delay(0ms)
+  perform_at(1000, "\r", jumps(4155))
+  (key, at) = (each("q", "\x03", ""), each(7000, 7001, 7100))
+  if key == "" { Signals.after(Duration.from_ms(at + 1), :term) } else { press_at(at, key) }
+  _ = main()
+  expect saved_score() == 5
+}
+
+test "nothing is written without a lap" {
+  run_as_written()
+  perform_at(1000, "\r", jumps()[..8])
+  press_at(7000, "\x1bq")
+  expect main() == 0 and Fs.files.is_empty()
+}
+
+test "a lap that can't be saved says so, and counts until the game ends"
+    with Stdout = SlowTerminal {} {
+  run_as_written()
+  match each(0..3) {
+    0 => Env.vars.clear()
+    1 => Env.arguments = ["--book", "no/such/folder"]
+    else => Fs.free_bytes = 0
+  }
+
+  perform_at(1000, "\r", jumps())
+  press_at(10_000, "\x1b[D\r")
+  press_at(11_000, "q")
+  expect main() == 0 and Fs.files.is_empty()
+  expect Stdout.screen_at(10_000).contains("Score 0, a new best!  This lap wasn't saved.")
+  expect Stdout.screen_at(11_000).contains("Concert")
 }

@@ -268,6 +268,10 @@ fn summary(member: Member, piece: Piece, ending: Ending) -> List<Run> {
 fn remarks(app: App) -> List<Run> {
   var runs = List<Run>()
   if app.lap is some(lap) { runs.push(score_remark(lap)) }
+  if app.lap?.saving == :failed {
+    runs.push(Run { text: "This lap wasn't saved.  ", style: inks.trouble })
+  }
+
   if app.book.is_full() {
     runs.push(Run { text: words.congratulations, style: inks.goal })
   }

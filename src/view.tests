@@ -357,6 +357,7 @@ test "the graph appears wherever it used to, and otherwise the screen asks for r
   // These results have the most to say.
   var seat = Seat.new(book: lapped_at(Level.all))
   _ = seat.results("\r", smooth_lap)
+  seat.app.note_saved(none)
   headline = seat.screen().lines()[1].trim()
   for rows in 5..if columns < 30 { 48 } else { 20 } {
     seat.session.resize((columns, rows))

@@ -2,6 +2,7 @@
 //
 // Keep this to what only a real terminal and clock can show. Test whole screens with a ui.Session.
 import exec
+import io
 import net
 import settings
 import tasks
@@ -15,8 +16,11 @@ fn wait_for(terminal: net.Conn, edit screen: tui.Pane, text: Str) {
   }
 }
 
-fn main() {
-  program = settings.program("PROGRAM") else panic("PROGRAM isn't set")
+// The game gets a book of its own, so that yours makes no difference.
+fn main() { io.with_temp_folder(folder => play("{folder}/book")) }
+
+fn play(book: Path) {
+  program = settings.path("PROGRAM") else panic("PROGRAM isn't set")
   options = exec.Start {
     input: :terminal,
     output: :terminal,
@@ -25,8 +29,8 @@ fn main() {
     input_permit: exec.any_input(),
   }
 
-  // To pass arguments, write "{program} ARG" in place of `program`.
-  :started(child) = exec.start(program, options) else panic("it didn't start")
+  :started(child) =
+    exec.start("{program} --book {exec.any_argument(book)}", options) else panic("it didn't start")
   terminal = Exec.stream(child, :input) else panic("it has no terminal")
   var screen = tui.Pane.new(80, 24, 0)
   wait_for(terminal, edit screen, "GAIN ONE CLAP")
