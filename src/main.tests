@@ -267,3 +267,17 @@ test "a lap that can't be saved says so, and counts until the game ends"
   expect Stdout.screen_at(10_000).contains("Score 0, a new best!  This lap wasn't saved.")
   expect Stdout.screen_at(11_000).contains("Concert")
 }
+
+test "a lap that the partner's clap completes is saved then, even if the terminal is stalled"
+    with Stdout = SlowTerminal {} {
+  run_as_written()
+  sim.set_max_delay(0ms)
+  Stdout.stall = each((0, 0), (3000, 9000))
+
+  // The last clap is early, and tugs Ada's to 5990.
+  perform_at(1000, "\r", jumps()[..8] + [5980])
+  at = each(6989, 6990, 6991, 7100)
+  press_at(at, each("q", "\x03"))
+  _ = main()
+  expect saved_score() == if at < 6990 { none } else { 0 }
+}

@@ -93,6 +93,14 @@ pub fn Piece.recent_stretch(self) -> Int {
   after - before - @partner.habits.period
 }
 
+// Whether the partner's next clap will make it a lap.
+pub fn Piece.is_about_to_lap(self) -> Bool {
+  if @ending is not none or not @course.is_complete() { return false }
+  var later = copy self
+  later.advance(@partner.due)
+  later.ending == :lapped
+}
+
 // Makes the partner's claps that are due by `now`, each at its own time.
 pub fn Piece.advance(edit self, now: Int) {
   require now >= @now

@@ -84,18 +84,19 @@ fn choose_partner(edit app: App, now: Int) {
 }
 
 fn play(edit app: App, piece: Piece, now: Int, is_screen_behind: Bool) {
+  // Frames are skipped while the screen is behind, so that they don't pile up. But a lap can't wait
+  // for the screen, since it has to be saved.
+  is_skipping = is_screen_behind and not piece.is_about_to_lap()
+
   // The wait is cut short for the partner's next clap, so that it's shown on time.
   is_over = piece.ending is not none
-  wait = if is_over or is_screen_behind {
+  wait = if is_over or is_skipping {
     frame_ms
   } else {
     min(frame_ms, piece.partner.due - piece.now)
   }
 
-  // Frames are skipped while the screen is behind, so that they don't pile up.
-  if ui.every("frame {piece.now}", Duration.from_ms(wait)) and not is_screen_behind {
-    app.advance(now)
-  }
+  if ui.every("frame {piece.now}", Duration.from_ms(wait)) and not is_skipping { app.advance(now) }
 
   if ui.is_pressed(:char(' '), help: "clap") { app.clap(now) }
   if ui.is_pressed(:escape, help: "stop") { app.finish(now) }
