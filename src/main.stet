@@ -69,7 +69,7 @@ fn run_on_screen(edit app: App, path: Path?) -> ui.Ending {
   ending
 }
 
-fn main() -> u8 {
+pub fn main() -> u8 {
   options = cli.read<Options>("gain-one-clap") catch e { return cli.report(e) }
   path = book_path(options)
   var laps = Book.new()

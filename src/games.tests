@@ -1,0 +1,141 @@
+// These tests run several games, in turn or at once, on one simulated machine.
+import file_details
+import io
+import sim
+import tasks
+import extra/tui
+import server/scenarios { HostProcess, read_file, run_command, start_command, write_file }
+import ./cases { jumps, smooth_lap }
+import ./main
+
+fn on_one_machine(scene: fn()) {
+  // Scores depend on the exact times of claps.
+  sim.set_max_delay(0ms)
+  scenarios.run(main.main, autostart: false, scene)
+}
+
+fn pause(ms: Int) { _ = tasks.sleep(Duration.from_ms(ms)) }
+
+fn open_game(book: Str = "book") -> HostProcess {
+  game = start_command("--book {book}", has_terminal: true)
+  pause(1000)
+  game
+}
+
+// What the game shows 2 s after these keys, with one space between its words.
+fn press(game: HostProcess, keys: Str) -> Text {
+  game.type_text(keys)
+  pause(2000)
+  var pane = tui.Pane.new(80, 24, 0)
+  _ = pane.push(game.terminal_output().bytes)
+  pane.frame(0).text().words().list().join(" ")
+}
+
+// Starts a piece, and returns at its last clap.
+fn perform(game: HostProcess, claps: [Int], key: Str = "\r") {
+  game.type_text(key)
+  var now = 0
+  for at in claps {
+    pause(at - now)
+    now = at
+    game.type_text(" ")
+  }
+}
+
+fn quit(game: HostProcess) {
+  game.type_text("q")
+  expect game.wait_for_exit(5s) == 0
+}
+
+test "the next game remembers a lap, and offers the first unlapped piece" with scenarios {
+  on_one_machine(() => {
+    first = open_game()
+    perform(first, jumps())
+    pause(100)
+    quit(first)
+
+    second = open_game()
+    welcome = press(second, "")
+    expect welcome.contains("play with Bram") and welcome.contains("Rehearsal")
+    page = press(second, "b")
+    expect page.contains("Ada 0 open locked") and page.contains("1 of 18")
+    quit(second)
+  })
+}
+
+test "a second game that's open doesn't lose the first one's best" with scenarios {
+  on_one_machine(() => {
+    (first, second) = (open_game(), open_game())
+    perform(first, jumps())
+    perform(second, jumps(4155))
+    expect press(second, "").contains("Score 5, with 0 to beat.")
+    quit(first)
+    quit(second)
+
+    third = open_game()
+    expect press(third, "b").contains("Ada 0 open locked")
+    quit(third)
+  })
+}
+
+test "a file that isn't a book is named in one line, and left as it is" with scenarios {
+  on_one_machine(() => {
+    write_file("list.txt", "shopping list")
+    outcome = run_command("--book list.txt")
+    expect outcome.exit_code == 1 and outcome.stdout == ""
+    expect outcome.stderr == "gain-one-clap: list.txt isn't a book of laps\n"
+    expect read_file("list.txt") == "shopping list"
+  })
+}
+
+test "a folder isn't a book" with scenarios {
+  on_one_machine(() => {
+    write_file("shelf/list.txt", "")
+    outcome = run_command("--book shelf")
+    expect outcome.exit_code == 1 and outcome.stderr.lines().size == 1
+    expect outcome.stderr.contains("shelf")
+  })
+}
+
+test "a lap in a folder that can't be written still counts, and a later save includes it"
+    with scenarios {
+  on_one_machine(() => {
+    io.make_folders("shelf")
+    file_details.chmod("shelf", 0o555)
+    game = open_game("shelf/book")
+    perform(game, jumps())
+    expect press(game, "").contains("This lap wasn't saved.") and read_file("shelf/book") is none
+
+    file_details.chmod("shelf", 0o755)
+    perform(game, smooth_lap, "\x1b[D\r")
+    results = press(game, "")
+    expect results.contains("Score 8, a new best!") and not results.contains("wasn't saved")
+    quit(game)
+
+    later = open_game("shelf/book")
+    expect press(later, "b").contains("Ada 0 8 open")
+    quit(later)
+  })
+}
+
+test "whatever fails while a lap is saved, the book is the old one or the new" with scenarios {
+  on_one_machine(() => {
+    before = `{"best_laps":[[["ada","rehearsal"],5],[["dov","rehearsal"],7]]}`
+    after = `{"best_laps":[[["ada","rehearsal"],0],[["dov","rehearsal"],7]]}`
+    write_file("book", before)
+    game = open_game()
+
+    // This test runs many times, and a tiny ring is quicker to draw.
+    game.resize(4, 4)
+    perform(game, jumps()[..8], "\x1b[D\x1b[B\r")
+    pause(375)
+    game.resize(80, 24)
+    results = simulate(() => press(game, " \x1b"))
+    game.signal(:kill)
+
+    expect read_file("book") == before or read_file("book") == after
+    if results.contains("Score 0") and not results.contains("wasn't saved") {
+      expect read_file("book") == after
+    }
+  })
+}
