@@ -20,15 +20,34 @@ the ring once in each of their beats, and your clap lands wherever the hand is.
 You then get a graph of your drift, and the next of six partners. One leans a little, one is eager,
 one only chases, one only drags, one answers a beat late, and one answers twice.
 
+Each partner has three levels, and lapping one opens the next.
+
+| Level | What it asks |
+|-|-|
+| Rehearsal | The piece as above. A lurch, which moves the gap by over 0.15 beat in one clap, only costs stars. |
+| Concert | Every hold takes eight claps. Once the opening hold is passed, a lurch loses the piece. |
+| Encore | A concert whose hand disappears once the opening hold is passed. |
+
+A lap's score is the mean distance from their holding points of the claps that passed its holds, in
+thousandths of a beat. Lower is better.
+
 | Key | What it does |
 |-|-|
 | Space | Clap |
 | Esc | Stop the piece |
-| Enter | Play with the partner on offer |
+| Enter | Play the partner and level on offer |
 | Left, Right | Choose another partner |
-| r | Play with the last partner again |
+| Up, Down | Choose a harder or an easier level, among those that are open |
+| r | Play the last partner and level again |
+| b | Show the book of your best laps. b or Esc goes back |
 | m | Turn the bell off or on |
 | q | Quit |
+
+## The book
+Your best score for each of the 18 pieces is kept in `~/.gain-one-clap.json`, or wherever
+`tmp/main --book PATH` says. A missing file is an empty book. Each lap is saved as you make it, and
+several games can share one book. If a save fails, the results say so, and the lap counts until you
+quit. If the file isn't a book, the game names it, leaves it alone and exits with 1.
 
 ## On a slow terminal
 A terminal that's slow to take output, or stops taking it, doesn't change when your claps count. Two
@@ -40,9 +59,10 @@ limits remain.
   worked out. A busy machine, or a link that holds up your keys, makes it later still.
 
 ## What's proved
-These hold for any claps at any times, given the times that the screen passes to the rules. The
+These hold at every level, for any claps at any times, given the times that the screen passes to the rules. The
 proofs stop there, and say nothing of the clock, the keys or what's drawn.
-- A piece is played with the habits and holding points of the partner that it was started with. Each
+- A piece is played with the habits and holding points of the partner that it was started with, at
+  the level that it was started at. Holds take four claps in a rehearsal, and otherwise eight. Each
   clap and frame that the screen passes on reaches it, with its time.
 - No beat of the partner's differs from its own pulse by more than its pull.
 - The partner is off its pulse only if you've already made a clap within its reach, during this beat
@@ -51,28 +71,43 @@ proofs stop there, and say nothing of the clock, the keys or what's drawn.
 - When the partner hears a close clap that it heeds, it goes half way to it, as far as its pull
   allows, in the beats that its manner says. It hears each of your claps, just once.
 - A piece ends in a lap exactly when you've made one more clap than the partner, your latest claps
-  are within 50 ms of each other, and you've passed every holding point in order. The counts start
-  from a pair of claps that are at most half a beat apart.
+  are within 50 ms of each other, you've passed every holding point in order, and no lurch has lost
+  it. The counts start from a pair of claps that are at most half a beat apart.
 - A holding point is passed only by a full run of claps in its stretch, after the one before it was
-  passed. Every clap in the current stretch counts.
-- A piece is lost exactly when you're three claps behind or four ahead.
+  passed. Every clap in the current stretch counts, except a lurch that loses the piece.
+- A concert or an encore is lost at your first lurch after the opening hold, so you never win one
+  with such a lurch. Otherwise a piece is lost exactly when you're three claps behind or four ahead.
 - A piece comes out the same however often it's brought up to date for a frame.
 - When you leave a piece that you've joined, its results have all of your claps, and it isn't
   stopped with one of the partner's still due. The partner on offer then has a different pull, and a
   different manner or reach.
 - If your latest clap is in the yellow stretch but a whole number of beats out, the advice that's
-  chosen is to add a clap if you're behind, and to leave one out if you're ahead.
+  chosen is to add a clap if you're behind, and to leave one out if you're ahead. In a concert or an
+  encore it's to drift forward or back, and is never to add a clap or leave one out.
 - A clap doesn't dismiss the results. What each key does is only tested.
+- A level is offered or played only if the book has laps of that partner's lower levels.
+- A score is the mean distance of the runs that passed the holds, rounded with halves going up.
+- From the moment of a lap, the game's book has its score or a better one. No best in it is lost or
+  made worse, and it gains only the scores of your laps and what a save reports from the file.
+- What's worked out for a save reads back as a book, with the better of the file's entry and the
+  game's for each piece, and nothing else. Reading and writing the file are only tested.
 
 ## What's only tested
 - That each card gives the numbers that its partner plays by, that each partner does what its
-  description says, and that a player with ordinary timing can lap all six.
+  description says, and that a player with ordinary timing can lap all six. With better timing, they
+  can lap all 18 pieces.
 - That the ring's stretches, hand, marker and pink arc are where the rules put them. The edges of
   the finishing stretch can be a few milliseconds out.
 - That every ending leads to a graph, and what that shows. The pause before it, the rest of the
   advice, the stars and the bell.
 - The timing of keys, and that a slow or stalled terminal doesn't change it. That's tested to the
   millisecond on a simulated terminal, and coarsely on a real one.
+- That an encore hides the hand, which piece is offered first, and what the book's page and the
+  results say of scores.
+- That a lap is saved before the game can quit, that games which save at once keep each other's
+  bests, and that a crash, a power cut or a full disk leaves the old book or the new. Those are
+  tested on a simulated disk, as is leaving alone a file that isn't a book.
+- That small screens keep the graph, or else ask for a larger window.
 - That Ctrl-Z pauses a piece, on a simulated terminal.
 
 That time never runs backward in a piece is checked on every call.
@@ -80,5 +115,6 @@ That time never runs backward in a piece is checked on every call.
 ## The code
 The rules are in src/partner.stet, src/holds.stet and src/piece.stet, which know nothing of the
 screen, and src/frames.stet proves that frames don't affect them. The six partners are a table in
-src/cast.stet. src/view.stet has the screens and the keys, and src/outbox.stet keeps a slow terminal
-from holding those up.
+src/cast.stet, and the levels are one in src/levels.stet. src/score.stet scores a lap, src/book.stet
+keeps the bests, and src/book_file.stet saves them. src/view.stet has the screens and the keys, and
+src/outbox.stet keeps a slow terminal from holding those up.

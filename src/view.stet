@@ -80,7 +80,7 @@ fn choose_partner(edit app: App, now: Int) {
   if ui.is_pressed(:right, help: "other partners") { app.offer(app.up_next.next()) }
   if ui.is_pressed(:up, help: "harder") { app.offer_level(app.level.above()) }
   if ui.is_pressed(:down, help: "easier") { app.offer_level(app.level.below()) }
-  if ui.is_pressed(:char('b'), help: "book") { app.toggle_book() }
+  if ui.is_pressed(:char('b'), help: "your book") { app.toggle_book() }
 }
 
 fn play(edit app: App, piece: Piece, now: Int, is_screen_behind: Bool) {

@@ -617,3 +617,13 @@ test "a full book congratulates the player, or else asks for room" {
       == ["Fitz 50 50 50", "18 of 18 lapped. Lower is better.", "Congratulations on all 18 laps!"]
   }
 }
+
+test "at 80 by 24, nothing is cut short and no key is parted from its help" {
+  var seat = Seat.new(book: lapped_at(Level.all))
+  welcome = seat.screen()
+  _ = seat.results("\r", smooth_lap)
+  seat.app.note_saved(none)
+  results = seat.screen()
+  expect not welcome.contains("…") and welcome.contains("m mute")
+  expect not results.contains("…") and results.contains("r Ada again")
+}
