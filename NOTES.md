@@ -1,13 +1,13 @@
 # Notes
 
 ## Open questions about the spec
-- **Is the clap that passes the opening hold "after" it?** It's taken not to be, so a lurch on that
-  clap costs a star and not the concert.
-- **What's a "new best" when two games are open?** A lap is compared with the file as it's saved, so
-  a better score from the other game is the one to beat.
+- **With a delay, what if an early clap arrives too late to hurry the beat that it counts in?** That
+  beat's bell may have rung already, and rules 1 and 2 forbid moving it. So my partner hurries as far
+  as it still can, and puts the rest of its answer in the next beat, within that beat's pull. Fitz's
+  two answers can then fall in one beat. Gaps and clapping together go by the bell as it rang.
 
 ## Rules that must always hold
-These hold at every level.
+These hold at every level, and with any delay.
 1. My partner only answers claps that I've already made. If I haven't clapped near it lately, it
    keeps its own pulse exactly.
 2. My partner never changes a beat by more than the pull on its card, whatever I do. The pull
@@ -18,7 +18,7 @@ These hold at every level.
 5. When I've earned a holding point or a lap, I get it.
 6. Only the times of my claps decide a piece. A slow screen doesn't change the result. The limit
    is that a clap is timed when the program reads it: it can wait the few milliseconds that a frame
-   takes to work out, and a delay on the way in, as over a slow link, makes it that much later.
+   takes to work out, and a slow link makes it later still. Only `--delay` is taken off that time.
 7. Every piece ends with a graph of my drift and offers a partner with different habits, and the
    claps that I'm still making don't wipe it away. A screen of 40 by 16 or 80 by 12 is enough for
    both. Where the graph or the book doesn't fit, I'm asked for a larger window.
@@ -27,6 +27,9 @@ These hold at every level.
 10. The book gains only laps that I earned, and a saved best is never lost or made worse, even by a
     crash or a second game. A file that isn't a book is never changed.
 11. A lap is saved when it's made, or else its results say that it wasn't.
+12. With no delay, or a delay of 0, every piece goes exactly as it did before there was `--delay`.
+13. If I press Space exactly my delay after each of my partner's claps, my gap stays at 0 and my
+    partner keeps its own time.
 
 ## Other rules that a player would notice
 - The partner claps alone until the player joins in. The player's first clap is paired with the
@@ -46,6 +49,7 @@ These hold at every level.
 - The next partner is offered whether the piece was won or lost, and the first follows the last.
 - A lurch is a change of more than 0.15 beat in the gap from one clap to the next. A lap earns three
   stars with none, two with one or two, and otherwise one. In a rehearsal they never cost the lap.
+- The clap that passes the opening hold isn't after it, so a lurch on that clap only costs a star.
 - A lurch that loses a piece doesn't count toward a hold. If that clap also puts the player four
   ahead, the results still call it a lurch.
 - On a short screen, the results drop the legend and the card's border, and then the card's last
@@ -53,7 +57,8 @@ These hold at every level.
 - While the book is shown, only b, Esc, m and q do anything.
 - Once all 18 are lapped, the results of every piece congratulate the player, even a lost one.
 - A game reads the book when it starts and at each lap, which is when it sees another game's laps.
-  Each save includes any earlier laps that couldn't be saved.
+  A new best is judged against the book as it's saved. Each save includes any earlier laps that
+  couldn't be saved.
 - The screen waits for a save. A save fails if another game holds the book for 3 s, if the book's
   folder is missing, if the file is no longer a book, or if there's neither a HOME nor `--book`.
 - An empty file isn't a book, and nor is one of over 1 MiB. If a lap is deleted from the book by
@@ -62,4 +67,10 @@ These hold at every level.
 - Quitting waits for the terminal to take the last output. If it never does, q and Ctrl-C wait
   forever, and SIGTERM takes about 12 s.
 - Alt and a key is read as Esc and then that key, so it stops a piece.
+- With a delay, a clap that would count as before the piece began is ignored.
+- With a delay, the partner's clap is counted that long after its bell, since a clap of the player's
+  may still count as before it. So a lap or a loss that it brings comes that much later. Esc or
+  quitting counts it at once.
+- With a delay, the hand shows where a clap will land if its key arrives that much later. "You"
+  lights up when the key arrives.
 - Ctrl-Z pauses a piece. Only the book is saved between runs.
