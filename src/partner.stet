@@ -5,6 +5,9 @@ pub type Period = Int where 400 <= it <= 1000
 pub type Pull = Int where 0 <= it <= 100
 pub type Reach = Int where 0 <= it <= 500
 
+// How long after a clap is made its key arrives. It's less than the shortest beat.
+pub type Delay = Int where 0 <= it <= 250
+
 // Which claps a partner gives way to, and in which of its beats.
 pub table Manner | heeds_early: Bool | heeds_late: Bool | this_beat: Bool | next_beat: Bool {
   follows        | true              | true             | true            | false
@@ -31,7 +34,7 @@ pub type Partner {
   pub readonly due: Int,
   // How much it has already decided to stretch the beat after this one.
   pub readonly owed: Int = 0,
-  // When it last heard a clap that was within its reach.
+  // The time of the latest clap that it heard within its reach.
   pub readonly heard: ProofOnly<Int?> = proof_only(none),
 }
   // No beat differs from its own pulse by more than its pull.
@@ -63,11 +66,11 @@ pub fn Partner.lateness(self, at: Int) -> Int {
 pub fn Partner.phase(self, at: Int) -> Int { 1000 * (at - @last) / (@due - @last) }
 
 // The phase of a clap at `at`, in the beat as it would be once the partner had heard that clap.
-pub fn Partner.phase_if_heard(self, at: Int) -> Int {
+pub fn Partner.phase_if_heard(self, at: Int, delay: Delay = 0) -> Int {
   require @last <= at < @due
 
   var tugged = copy self
-  tugged.hear(at)
+  tugged.hear(at, delay)
   tugged.phase(at)
 }
 
@@ -96,12 +99,15 @@ spec fn given_way(stretch: Int, late_by: Int, pull: Int) -> Int {
   max(-pull, min(stretch + late_by / 2, pull))
 }
 
-// Lets the partner hear a clap, which has to fall in its current beat.
-pub fn Partner.hear(edit self, at: Int) {
+// Lets the partner hear a clap, which has to fall in its current beat. It only hears it `delay`
+// later, so whatever of its answer is too late for this beat goes in the next.
+pub fn Partner.hear(edit self, at: Int, delay: Delay = 0) {
   proved require @last <= at < @due
 
   // It can't take back a clap, or move one to before what it's answering.
   claim @last == old @last and at < @due and @habits == old @habits
+  spec has_rung = old @due <= at + delay
+  claim if has_rung { @due == old @due } else { at + delay < @due }
 
   // Only a close clap changes anything.
   claim if at - @last > @habits.reach and old @due - at > @habits.reach {
@@ -120,18 +126,26 @@ pub fn Partner.hear(edit self, at: Int) {
   // A close clap that it heeds moves the beats that its manner says, and nothing else does.
   spec late_by = if at - old @last <= old @due - at { at - old @last } else { at - old @due }
   spec is_tugged = heeds(old @habits, late_by)
-  claim @due - @last - @habits.period
-    == if is_tugged and @habits.manner.this_beat {
-      given_way(old @due - @last - @habits.period, late_by, @habits.pull)
-    } else {
-      old @due - @last - @habits.period
-    }
+  spec moves_this_beat = is_tugged and old @habits.manner.this_beat
+  spec on_pulse = old @last + old @habits.period
+  spec aim = on_pulse + given_way(old @due - on_pulse, late_by, old @habits.pull)
+  claim @due == if moves_this_beat and not has_rung { max(aim, at + delay + 1) } else { old @due }
 
+  // The next beat takes what this one was too late for, which is nothing if there's no delay.
+  spec missed = if not moves_this_beat {
+    0
+  } else if has_rung {
+    late_by / 2
+  } else {
+    min(aim - (at + delay + 1), 0)
+  }
+
+  claim if delay == 0 { missed == 0 and not has_rung }
   claim @owed
     == if is_tugged and @habits.manner.next_beat {
-      given_way(old @owed, late_by, @habits.pull)
+      given_way(old @owed + missed, late_by, @habits.pull)
     } else {
-      old @owed
+      max(-@habits.pull, min(old @owed + missed, @habits.pull))
     }
 
   lateness = @lateness(at)
@@ -144,9 +158,15 @@ pub fn Partner.hear(edit self, at: Int) {
 
   // It meets the other clap half way, as far as its pull allows.
   tug = lateness / 2
-  if manner.this_beat {
-    @due = @last + period + (@stretch() + tug).clamp(-pull, pull)
+  arrival = at + delay
+  var put_off = if manner.next_beat { tug } else { 0 }
+  if manner.this_beat and @due <= arrival {
+    put_off += tug
+  } else if manner.this_beat {
+    wanted = @last + period + (@stretch() + tug).clamp(-pull, pull)
+    @due = max(wanted, arrival + 1)
+    put_off += wanted - @due
   }
 
-  if manner.next_beat { @owed = (@owed + tug).clamp(-pull, pull) }
+  @owed = (@owed + put_off).clamp(-pull, pull)
 }

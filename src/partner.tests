@@ -3,11 +3,11 @@ fn partner_who(manner: Manner) -> Partner {
 }
 
 // The lengths of the first three beats, when the partner hears these claps in the first.
-fn beats_after(manner: Manner, claps: [Int]) -> List<Int> {
+fn beats_after(manner: Manner, claps: [Int], delay: Delay = 0) -> List<Int> {
   var partner = partner_who(manner), lengths = List<Int>()
   for at in claps {
     if partner.last <= at < partner.due {
-      partner.hear(at)
+      partner.hear(at, delay)
     } else {
       panic("{at} is in another beat")
     }
@@ -53,4 +53,23 @@ test "each manner answers in its own way" {
   expect beats_after(:waits, [40]) == [620, 600, 600]
   expect beats_after(:lags, [560]) == [600, 580, 600]
   expect beats_after(:lingers, [40]) == [620, 620, 600]
+}
+
+test "a delay makes no difference to an answer that there's still time for" {
+  expect beats_after(:follows, [40], delay: 250) == [620, 600, 600]
+  expect beats_after(:follows, [560], delay: 19) == [580, 600, 600]
+  expect beats_after(:lags, [560], delay: 250) == [600, 580, 600]
+}
+
+test "a partner doesn't clap before it has heard, and makes up the rest in its next beat" {
+  expect beats_after(:follows, [560], delay: 20) == [581, 599, 600]
+  expect beats_after(:follows, [560], delay: 30) == [591, 589, 600]
+  expect beats_after(:follows, [560], delay: each(39, 40, 250)) == [600, 580, 600]
+}
+
+test "an answer that's put off is still limited by the pull" {
+  expect beats_after(:follows, [450], delay: 130) == [581, 589, 600]
+  expect beats_after(:follows, [450, 460], delay: 250) == [600, 570, 600]
+  expect beats_after(:lingers, [580], delay: 100) == [600, 580, 600]
+  expect beats_after(:lingers, [560], delay: 100) == [600, 570, 600]
 }
