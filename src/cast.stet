@@ -1,7 +1,7 @@
 // The partners, and the piece that's played with each.
 import ./holds { Hold, Margin, Offset }
 import ./levels { Level }
-import ./partner { Habits, Manner, Period, Pull, Reach }
+import ./partner { Delay, Habits, Manner, Period, Pull, Reach }
 import ./piece { Piece }
 
 pub table Member | title: Str | period: Period | pull: Pull | reach: Reach | manner: Manner {
@@ -53,12 +53,13 @@ pub spec fn plays_in(member: Member, piece: Piece) -> Bool {
   piece.partner.habits == member.habits() and piece.course.holds == member.holds(piece.course.level)
 }
 
-pub fn Member.piece(self, start: Int, level: Level = :rehearsal) -> Piece {
+pub fn Member.piece(self, start: Int, level: Level = :rehearsal, delay: Delay = 0) -> Piece {
   claim result.partner.habits.pull == @pull
   claim plays_in(self, result) and result.partner.last == start and result.now == start
   claim not result.has_begun() and result.ending is none and result.course.level == level
+  claim result.start == start and result.delay == delay
 
-  Piece.new(@habits(), @holds(level), start, level)
+  Piece.new(@habits(), @holds(level), start, level, delay)
 }
 
 // After the last partner comes the first again.

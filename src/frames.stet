@@ -62,7 +62,7 @@ pub fn frame_leaves_no_trace(piece: Piece, frame: Int, now: Int) -> ProofOnly<Bo
 
   var drawn = copy piece, skipped = copy piece
   drawn.advance(frame)
-  proof frame_is_on_the_way(pulse_of(piece), piece, drawn, frame, now)
+  proof frame_is_on_the_way(pulse_of(piece), piece, drawn, frame - piece.delay, now - piece.delay)
   drawn.advance(now)
   skipped.advance(now)
   proof_only(identical(drawn, skipped))
@@ -75,7 +75,7 @@ pub fn frame_changes_no_clap(piece: Piece, frame: Int, at: Int) -> ProofOnly<Boo
 
   var drawn = copy piece, skipped = copy piece
   drawn.advance(frame)
-  proof frame_is_on_the_way(pulse_of(piece), piece, drawn, frame, at)
+  proof frame_is_on_the_way(pulse_of(piece), piece, drawn, frame - piece.delay, at - piece.delay)
   drawn.clap(at)
   skipped.clap(at)
   proof_only(identical(drawn, skipped))

@@ -1,9 +1,12 @@
 // One piece: both performers' claps, and how it ends. Times are in milliseconds.
+//
+// A clap counts as made `delay` before its key arrives, so a piece is judged that far behind its
+// clock. Only `sounding` is up to the moment.
 part frames
 
 import ./holds { Course, Hold, whole_beat }
 import ./levels { Level }
-import ./partner { Habits, Partner }
+import ./partner { Delay, Habits, Partner }
 
 // Two claps that are at most this far apart sound as one.
 pub const together_ms = 50
@@ -27,8 +30,11 @@ spec fn is_lap(claps: [Clap], partner_claps: [Int], course: Course) -> Bool {
 }
 
 pub type Piece {
+  // The partner as it was `delay` ago.
   pub readonly partner: Partner,
   pub readonly course: Course,
+  pub readonly start: Int,
+  pub readonly delay: Delay,
   pub readonly now: Int,
   pub readonly claps: List<Clap> = [],
   // The partner claps alone until the player joins in. These are its claps from the one that was
@@ -40,7 +46,8 @@ pub type Piece {
   claim (@ending == :left_behind) == (@partner_claps.size - @claps.size >= 3)
   claim (@ending == :ran_away) == (@claps.size - @partner_claps.size >= 4 and @ending != :lurched)
   claim @course.gaps.size == @claps.size
-  claim if @ending is none { @partner.last <= @now < @partner.due }
+  claim @start <= @partner.last <= @now
+  claim if @ending is none { @partner.last <= max(@now - @delay, @start) < @partner.due }
 
   // The first lurch after the opening hold loses a concert or an encore, whatever else it did.
   claim (@ending == :lurched) == holds.lurched_before(@course, @claps.size)
@@ -59,11 +66,11 @@ pub type Piece {
     2 * (@claps[0].at - @partner_claps[0]).abs() <= @partner.habits.period + @partner.habits.pull
   }
   claim if @claps.size > 0 and @partner_claps.size == 0 {
-    @claps[0].at <= @now and 0 < @partner.due - @claps[0].at < @claps[0].at - @partner.last
+    @claps[0].at + @delay <= @now and 0 < @partner.due - @claps[0].at < @claps[0].at - @partner.last
   }
 
   // The partner hasn't heard any clap but those that the player has made.
-  claim if @partner.heard is some(at) { at <= @now and @claps.any(clap => clap.at == at) }
+  claim if @partner.heard is some(at) { at + @delay <= @now and @claps.any(clap => clap.at == at) }
 
 // The partner's first clap is at `start`.
 pub fn Piece.new(
@@ -71,12 +78,36 @@ pub fn Piece.new(
   take holds: List<Hold>,
   start: Int,
   level: Level = :rehearsal,
+  delay: Delay = 0,
 ) -> Piece {
   claim result.partner.habits == habits and result.course.holds == old holds
-  claim result.course.level == level
+  claim result.course.level == level and result.start == start and result.delay == delay
 
-  Piece { partner: Partner.new(habits, start), course: Course.new(holds, level), now: start }
+  Piece {
+    partner: Partner.new(habits, start),
+    course: Course.new(holds, level),
+    start,
+    delay,
+    now: start,
+  }
 }
+
+// The partner as it's heard and seen now, which may be a clap on from the one that's judged.
+pub fn Piece.sounding(self) -> Partner {
+  claim if @ending is none { result.last <= @now < result.due }
+  claim if @ending is none and @partner.due <= @now {
+    result.last == @partner.due
+  } else {
+    identical(result, @partner)
+  }
+
+  var current = copy @partner
+  if @ending is none and current.due <= @now { current.clap() }
+  current
+}
+
+// When the partner's next clap is counted. Until then, a key could arrive that counts as before it.
+pub fn Piece.next_count(self) -> Int { @partner.due + @delay }
 
 pub fn Piece.has_begun(self) -> Bool { not @claps.is_empty() }
 
@@ -97,29 +128,31 @@ pub fn Piece.recent_stretch(self) -> Int {
 pub fn Piece.is_about_to_lap(self) -> Bool {
   if @ending is not none or not @course.is_complete() { return false }
   var later = copy self
-  later.advance(@partner.due)
+  later.advance(@next_count())
   later.ending == :lapped
 }
 
-// Makes the partner's claps that are due by `now`, each at its own time.
+// Counts the partner's claps that were due by `delay` before `now`, each at its own time.
 pub fn Piece.advance(edit self, now: Int) {
   require now >= @now
   claim @now == now and @claps == old @claps and @course == old @course
-  claim @partner.habits == old @partner.habits
+  claim @partner.habits == old @partner.habits and @start == old @start and @delay == old @delay
   claim if old @ending is not none { @ending == old @ending } else { @ending != :stopped }
-  claim if now < old @partner.due { @ending == old @ending }
+  claim if now - @delay < old @partner.due { @ending == old @ending }
 
   // Time alone never gives the partner anything to answer.
   claim @partner.heard == old @partner.heard
 
   // The partner's claps follow from the piece and the time, which frames.stet builds on.
-  claim pulse_of(self) == pulse_at(pulse_of(old self), old self, now)
+  claim pulse_of(self) == pulse_at(pulse_of(old self), old self, now - @delay)
 
-  while @ending is none and @partner.due <= now {
-    invariant pulse_at(pulse_of(self), old self, now) == pulse_at(pulse_of(old self), old self, now)
+  until = now - @delay
+  while @ending is none and @partner.due <= until {
+    invariant pulse_at(pulse_of(self), old self, until)
+      == pulse_at(pulse_of(old self), old self, until)
 
     @partner.clap()
-    @now = @partner.last
+    @now = @partner.last + @delay
     if not @claps.is_empty() { @partner_claps.push(@partner.last) }
     @ending = judge(@claps, @partner_claps, @course)
   }
@@ -127,59 +160,69 @@ pub fn Piece.advance(edit self, now: Int) {
   @now = now
 }
 
-// The player claps. If the partner's clap is due at the same moment, that comes first.
-pub fn Piece.clap(edit self, at: Int) {
-  require at >= @now
+// The player's key arrives. If the partner's clap is due at the moment that it counts, that comes
+// first.
+pub fn Piece.clap(edit self, pressed: Int) {
+  require pressed >= @now
+  claim @now == pressed and @start == old @start and @delay == old @delay
   claim @partner.habits == old @partner.habits and @course.holds == old @course.holds
   claim @course.level == old @course.level
   claim if old @ending is not none { @ending == old @ending } else { @ending != :stopped }
 
-  // A clap counts once, unless the piece was over before it. Its gap is the lead in claps, less
+  // A clap that would count as before the piece began is ignored.
+  spec made = pressed - old @delay
+  claim if made < @start { identical(self, Piece { ..old self, now: pressed }) }
+
+  // Any other counts once, unless the piece was over before it. Its gap is the lead in claps, less
   // the part of its beat that the partner has been through.
-  claim if @ending is none or @claps != old @claps {
+  claim if (@ending is none and made >= @start) or @claps != old @claps {
     @claps.size == old @claps.size + 1
-      and @claps[@claps.size - 1].at == at
+      and @claps[@claps.size - 1].at == made
       and @course.gaps
         == old @course.gaps + [
           1000 * (@claps.size - @partner_claps.size)
-            - 1000 * (at - @partner.last) / (@partner.due - @partner.last),
+            - 1000 * (made - @partner.last) / (@partner.due - @partner.last),
         ]
   }
 
   // A clap is lost only to a piece that the partner's own claps had ended, and earlier ones stay.
-  claim if old @ending is none and @claps == old @claps {
-    @ending is not none and old @partner.due <= at
+  claim if old @ending is none and made >= @start and @claps == old @claps {
+    @ending is not none and old @partner.due <= made
   }
 
   claim @claps[..old @claps.size] == old @claps
 
-  @advance(at)
-  if @ending is not none { return }
+  @advance(pressed)
+  at = pressed - @delay
+  if @ending is not none or at < @start { return }
   if @claps.is_empty() and @partner.lateness(at) >= 0 { @partner_claps.push(@partner.last) }
 
   plan = (@partner.due, @partner.owed)
-  @partner.hear(at)
+  @partner.hear(at, @delay)
   @claps.push(Clap { at, has_tugged: (@partner.due, @partner.owed) != plan })
   @course.record(whole_beat * (@claps.size - @partner_claps.size) - @partner.phase(at))
   @ending = judge(@claps, @partner_claps, @course)
 }
 
-// The partner hears each clap of a piece that's still going, just once, in the beat that it falls
+// The partner hears each clap of a piece that's still going, just once, in the beat that it counts
 // in.
-pub fn each_clap_is_heard(piece: Piece, at: Int) -> ProofOnly<Bool> {
-  require piece.now <= at
+pub fn each_clap_is_heard(piece: Piece, pressed: Int) -> ProofOnly<Bool> {
+  require piece.now <= pressed
   claim result
 
   var clapped = copy piece, silent = copy piece
-  clapped.clap(at)
-  silent.advance(at)
+  clapped.clap(pressed)
+  silent.advance(pressed)
+  at = pressed - piece.delay
   var listener = copy silent.partner
-  if silent.ending is none { listener.hear(at) }
+  if silent.ending is none and at >= piece.start { listener.hear(at, piece.delay) }
   proof_only(identical(clapped.partner, listener))
 }
 
-// The player gives up, unless the piece is over already.
+// The player gives up, unless the piece is over already. No more keys can arrive, so a clap that
+// the partner has made is counted first.
 pub fn Piece.stop(edit self) {
+  if @ending is none and @partner.due <= @now { @advance(@next_count()) }
   if @ending is none { @ending = :stopped }
 }
 

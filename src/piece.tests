@@ -1,7 +1,7 @@
 // A partner who claps every 600 ms from 0, and one hold of two claps at half a beat.
-fn piece_with(pull: partner.Pull) -> Piece {
+fn piece_with(pull: partner.Pull, delay: Delay = 0) -> Piece {
   habits = Habits { period: 600, pull, reach: 150, manner: :follows }
-  Piece.new(habits, [Hold { offset: 500, margin: 60, claps: 2 }], 0)
+  Piece.new(habits, [Hold { offset: 500, margin: 60, claps: 2 }], 0, delay: delay)
 }
 
 fn after_claps(times: [Int], pull: partner.Pull = 0) -> Piece {
@@ -85,8 +85,13 @@ test "nothing changes a lap once it's made" {
 
 type Pause = Int where 0 <= it <= 1500
 
-test "how often the screen is drawn makes no difference" (habits: Habits, pauses: List<Pause>) {
-  var seldom = Piece.new(habits, [Hold { offset: 500, margin: 125, claps: 1 }], 0)
+test "how often the screen is drawn makes no difference" (
+  habits: Habits,
+  pauses: List<Pause>,
+  drawn_delay: Delay,
+) {
+  delay = each(0, drawn_delay)
+  var seldom = Piece.new(habits, [Hold { offset: 500, margin: 125, claps: 1 }], 0, delay: delay)
   var often = copy seldom, at = 0
   for pause in pauses {
     for frame in at..at + pause by 17 { often.advance(frame) }
@@ -97,4 +102,83 @@ test "how often the screen is drawn makes no difference" (habits: Habits, pauses
 
   expect often.ending == seldom.ending and often.course == seldom.course
   expect often.claps == seldom.claps and often.partner_claps == seldom.partner_claps
+}
+
+// The piece once the keys have arrived for claps that count at these times.
+fn after_late_claps(delay: Delay, times: [Int], pull: partner.Pull = 0) -> Piece {
+  var piece = piece_with(pull, delay)
+  for at in times { piece.clap(at + delay) }
+  piece
+}
+
+test "a clap that would count as before the piece began is ignored" {
+  early = after_late_claps(100, [-100, -1], 30)
+  expect not early.has_begun() and early.partner.stretch() == 0
+  expect after_late_claps(100, [-1, 0], 30).course.gaps == [0]
+}
+
+test "a clap that counts as before the partner's isn't behind it, though its key comes after" {
+  var piece = after_late_claps(250, [600])
+  piece.advance(2649)
+  expect piece.ending is none and piece.sounding().last == 2400
+  if each(false, true) { piece.clap(2649) }
+  piece.advance(2650)
+  expect piece.ending == if piece.claps.size == 1 { :left_behind } else { none }
+}
+
+test "a lap waits for any clap that could count as before the partner's" {
+  var piece = after_late_claps(100, most_of_a_lap + [2960])
+  piece.advance(3099)
+  expect piece.ending is none and piece.is_about_to_lap()
+  if each(false, true) { piece.clap(3099) }
+  piece.advance(3100)
+  expect piece.ending == if piece.claps.size == 6 { :lapped } else { none }
+}
+
+test "stopping counts a clap that the partner has made, and no other" {
+  var piece = after_late_claps(20, most_of_a_lap + [2960])
+  now = each(2999, 3000, 3019)
+  piece.advance(now)
+  piece.stop()
+  expect piece.ending == if now < 3000 { :stopped } else { :lapped }
+}
+
+test "a partner who answers a beat late plays the same piece at any delay" (
+  drawn: Habits,
+  pauses: List<Pause>,
+  delay: Delay,
+) {
+  habits = Habits { ..drawn, manner: :lags }
+  stretches: List<Hold> = [Hold { offset: 500, margin: 125, claps: 1 }]
+  var near = Piece.new(habits, stretches, 0), far = Piece.new(habits, stretches, 0, delay: delay)
+  for pause in pauses {
+    near.clap(near.now + pause)
+    far.clap(near.now + delay)
+  }
+
+  expect far.ending == near.ending and far.course == near.course
+  expect far.claps == near.claps and far.partner_claps == near.partner_claps
+}
+
+test "the partner's claps as they sound are within its pull, and are the ones that count" (
+  habits: Habits,
+  pauses: List<Pause>,
+  delay: Delay,
+) {
+  var piece = Piece.new(habits, [], 0, delay: delay), bells: List<Int> = [0]
+  for pause in pauses {
+    for now in piece.now + 1..=piece.now + pause {
+      piece.advance(now)
+      if piece.ending is none and piece.sounding().last != bells.last() {
+        expect piece.sounding().last == now
+        expect (now - bells[bells.size - 1] - habits.period).abs() <= habits.pull
+        bells.push(now)
+      }
+    }
+
+    piece.clap(piece.now)
+  }
+
+  // With no delay, a clap that ends the piece isn't seen above.
+  expect piece.partner_claps.all(at => bells.has(at) or (delay == 0 and at == piece.partner.last))
 }
