@@ -3,6 +3,7 @@
 import ./book { Book }
 import ./cast { Member }
 import ./levels { Level }
+import ./partner { Delay }
 import ./piece { Piece }
 import ./score { Score }
 
@@ -33,12 +34,17 @@ pub type App {
   // The book covers the welcome or the results, which stay as they were.
   pub readonly is_book_shown: Bool = false,
   pub readonly is_muted: Bool = false,
+  pub readonly delay: Delay,
   // The time of the partner's latest clap that `take_sound` has seen.
   sounded: Int? = none,
 }
   // The partner whose card is shown is the one who plays.
   claim if @stage is :playing(member, piece) { cast.plays_in(member, piece) }
   claim if @stage is :reviewing(member, piece) { cast.plays_in(member, piece) }
+
+  // Every piece is played with the delay that the game began with.
+  claim if @stage is :playing(_, piece) { piece.delay == @delay }
+  claim every method { @delay == old @delay }
 
   // The results are of a piece that's over, and that has a drift to draw.
   claim if @stage is :reviewing(_, piece) { piece.ending is not none and piece.has_begun() }
@@ -70,9 +76,11 @@ pub type App {
     }
   }
 
-pub fn App.new(take laps: Book = Book.new()) -> App {
+pub fn App.new(take laps: Book = Book.new(), delay: Delay = 0) -> App {
+  claim result.delay == delay
+
   (up_next, level) = laps.first_unlapped()
-  App { book: laps, up_next, level }
+  App { book: laps, up_next, level, delay }
 }
 
 pub fn App.start(edit self, member: Member, level: Level, now: Int) {
@@ -80,9 +88,10 @@ pub fn App.start(edit self, member: Member, level: Level, now: Int) {
   claim @stage is :playing(chosen, piece)
     and chosen == member
     and piece.partner.last == now
+    and piece.start == now
     and piece.course.level == level
 
-  (@stage, @lap) = (:playing(member, member.piece(now, level)), none)
+  (@stage, @lap) = (:playing(member, member.piece(now, level, @delay)), none)
 }
 
 // Plays the piece whose results are shown again.
@@ -106,9 +115,12 @@ pub fn App.toggle_sound(edit self) { @is_muted = not @is_muted }
 // Returns true once after each of the partner's claps, unless the sound is off.
 pub fn App.take_sound(edit self) -> Bool {
   :playing(_, piece) = @stage else return false
-  is_new = @sounded != piece.partner.last
-  @sounded = piece.partner.last
-  is_new and not @is_muted
+  latest = piece.sounding().last
+
+  // With a delay, a piece can turn out to have ended before a clap that has already sounded.
+  if @sounded is some(sounded) and latest <= sounded { return false }
+  @sounded = latest
+  not @is_muted
 }
 
 // Scores the piece and enters it in the book, if it's a lap.
@@ -175,6 +187,7 @@ pub fn App.finish(edit self, now: Int) {
   :playing(member, played) = @stage else return
   var piece = copy played
   piece.stop()
+  if @lap is none { @lap = enter_lap(edit @book, member, piece) }
   if piece.has_begun() {
     @stage = :reviewing(member, piece)
     @offer(member.next())

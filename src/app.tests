@@ -37,3 +37,42 @@ test stopped_at {
   7489, almost_a_lap => (:stopped, 9)
   7490, almost_a_lap => (:lapped, 10)
 }
+
+// When the bell rings in Ada's rehearsal, with a frame every millisecond, until her fourth beat.
+fn bells(delay: Delay, presses: [Int]) -> List<Int> {
+  var app = App.new(delay: delay), rung = List<Int>()
+  app.start(:ada, :rehearsal, 0)
+  for now in 0..2500 {
+    app.advance(now)
+    if app.take_sound() { rung.push(now) }
+    for _ in 0..presses.count(at => at == now) { app.clap(now) }
+    if app.take_sound() { rung.push(now) }
+  }
+
+  rung
+}
+
+test bells {
+  100, []                             => [0, 750, 1500, 2250]
+  100, [50]                           => [0, 750, 1500, 2250]
+  // A late clap makes her wait, as far as her reach.
+  100, [880]                          => [0, 750, 1512, 2262]
+  100, [970]                          => [0, 750, 1512, 2262]
+  100, [971]                          => [0, 750, 1500, 2250]
+  // An early clap hurries her, even if its key comes just before her bell, or after it.
+  100, [730]                          => [0, 738, 1488, 2238]
+  100, [745]                          => [0, 746, 1488, 2238]
+  100, [830]                          => [0, 750, 1490, 2240]
+  100, [800, 1530]                    => [0, 750, 1488, 2226]
+  // The piece turns out to have ended before the bell at 750.
+  250, [760, 770, 780, 790, 800, 810] => [0, 750]
+}
+
+test "Esc doesn't cost a lap whose last clap has sounded, but isn't yet counted" {
+  var app = App.new(delay: 100)
+  app.start(:ada, :rehearsal, 0)
+  for at in almost_a_lap { app.clap(at + 100) }
+  expect app.lap is none
+  app.finish(7580)
+  expect app.book.best(:ada, :rehearsal) == 0 and app.needs_saving()
+}

@@ -64,7 +64,7 @@ pub fn draw(edit frame: Frame, piece: Piece, name: Str) {
 
   is_hand_hidden = piece.course.level.hides_hand and not piece.course.passed.is_empty()
   if piece.ending is none and not is_hand_hidden {
-    draw_hand(edit frame, ring, -piece.partner.phase_if_heard(piece.now))
+    draw_hand(edit frame, ring, -piece.sounding().phase_if_heard(piece.now, piece.delay))
   }
 
   label_holds(edit frame, ring, piece)
@@ -83,7 +83,7 @@ fn draw_hand(edit frame: Frame, ring: Circle, gap: Int) {
 // Marks, inside the ring, where a clap tugs the partner.
 fn draw_reach(edit canvas: Dots, ring: Circle, piece: Piece) {
   habits = piece.partner.habits
-  reach = habits.reach * whole_beat / (habits.period + piece.partner.stretch())
+  reach = habits.reach * whole_beat / (habits.period + piece.sounding().stretch())
   from = if habits.manner.heeds_late { -reach } else { 0 }
   to = if habits.manner.heeds_early { reach } else { 0 }
   ring.wider(-6).arc(edit canvas, from, to, Style { ..inks.partner, bold: false, dim: true })
@@ -112,8 +112,8 @@ fn label_holds(edit frame: Frame, ring: Circle, piece: Piece) {
 
 fn draw_center(edit frame: Frame, piece: Piece, name: Str) {
   (column, row) = (frame.columns / 2, frame.rows / 2)
-  player_style = flashing(inks.player, piece.claps.last()?.at, piece.now)
-  partner_style = flashing(inks.partner, piece.partner.last, piece.now)
+  player_style = flashing(inks.player, piece.claps.last()?.at, piece.now - piece.delay)
+  partner_style = flashing(inks.partner, piece.sounding().last, piece.now)
   put_centered(edit frame, column - 4, row - 1, "  You ", player_style)
   put_centered(edit frame, column + 4, row - 1, " {name.pad_end(5)}", partner_style)
   if piece.course.gaps.last() is some(gap) {

@@ -2,11 +2,12 @@ import ./cases { smooth_lap }
 import ./cast { Member }
 import ./holds { Hold }
 import ./levels { Level }
+import ./partner { Delay }
 import ./players { Player }
 
 // Ada's piece at `now`, after these claps. She claps every 750 ms from 0.
-fn ring_at(now: Int, claps: [Int]) -> Frame {
-  var piece = Member.ada.piece(0), frame = Frame.new((40, 20))
+fn ring_at(now: Int, claps: [Int], delay: Delay = 0) -> Frame {
+  var piece = Member.ada.piece(0, delay: delay), frame = Frame.new((40, 20))
   for at in claps { piece.clap(at) }
   piece.advance(now)
   draw(edit frame, piece, "Ada")
@@ -213,4 +214,30 @@ test "an encore without its hand still has the marker and the flashing names" {
   expect not has_hand(large_ring(piece))
   draw(edit frame, piece, "Ada")
   expect marker(frame) == (20, 2) and is_lit(frame, "You") and is_lit(frame, "Ada")
+}
+
+test "with a delay, the partner lights up at its bell, and the player when their key arrives" {
+  expect is_lit(ring_at(750, [], 250), "Ada") and not is_lit(ring_at(870, [], 250), "Ada")
+  expect is_lit(ring_at(769, [650], 250), "You") and not is_lit(ring_at(770, [650], 250), "You")
+}
+
+test "a delay doesn't hold the hand back" {
+  now = each(0, 100, 750, 800, 999, 1125)
+  expect ring_at(now, [], 250).text() == ring_at(now, []).text()
+}
+
+test "a clap lands where the hand pointed, a delay before its key arrived" (
+  member: Member,
+  pauses: Pauses,
+  wait: Pause,
+  delay: Delay,
+) {
+  var piece = member.piece(0, delay: delay)
+  for pause in pauses { piece.clap(piece.now + pause) }
+  piece.advance(piece.now + wait)
+  frame = large_ring(piece)
+  piece.clap(piece.now + delay)
+
+  gap = piece.course.gaps[piece.claps.size - 1]
+  expect spans(frame, inks.strong, gap, gap)
 }

@@ -88,12 +88,12 @@ fn play(edit app: App, piece: Piece, now: Int, is_screen_behind: Bool) {
   // for the screen, since it has to be saved.
   is_skipping = is_screen_behind and not piece.is_about_to_lap()
 
-  // The wait is cut short for the partner's next clap, so that it's shown on time.
+  // The wait is cut short for the partner's next clap, so that it's shown and counted on time.
   is_over = piece.ending is not none
   wait = if is_over or is_skipping {
     frame_ms
   } else {
-    min(frame_ms, piece.partner.due - piece.now)
+    min(frame_ms, min(piece.sounding().due, piece.next_count()) - piece.now)
   }
 
   if ui.every("frame {piece.now}", Duration.from_ms(wait)) and not is_skipping { app.advance(now) }
