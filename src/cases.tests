@@ -18,6 +18,9 @@ pub fn jumps(sixth: Int = 4125) -> List<Int> {
   [750, 1500, 2250, 3000, 3375, sixth, 4875, 5625, 6000]
 }
 
+// When the keys arrive for these claps.
+pub fn late(claps: [Int], delay: Int = 100) -> List<Int> { claps.map(at => at + delay) }
+
 // A book in which every partner has been lapped at these levels, with a score of 50.
 pub fn lapped_at(levels: [Level]) -> Book {
   var book = Book.new()

@@ -5,7 +5,7 @@ import sim
 import tasks
 import extra/tui
 import server/scenarios { HostProcess, read_file, run_command, start_command, write_file }
-import ./cases { jumps, smooth_lap }
+import ./cases { jumps, late, smooth_lap }
 import ./main
 
 fn on_one_machine(scene: fn()) {
@@ -16,8 +16,8 @@ fn on_one_machine(scene: fn()) {
 
 fn pause(ms: Int) { _ = tasks.sleep(Duration.from_ms(ms)) }
 
-fn open_game(book: Str = "book") -> HostProcess {
-  game = start_command("--book {book}", has_terminal: true)
+fn open_game(book: Str = "book", options: Str = "") -> HostProcess {
+  game = start_command("--book {book} {options}", has_terminal: true)
   pause(1000)
   game
 }
@@ -138,4 +138,33 @@ test "whatever fails while a lap is saved, the book is the old one or the new" w
       expect read_file("book") == after
     }
   })
+}
+
+test "a lap with a delay goes in the book unmarked, and the delay isn't saved" with scenarios {
+  on_one_machine(() => {
+    first = open_game(options: "--delay 100")
+    perform(first, late(jumps()))
+    expect press(first, "").contains("Score 0, a new best!")
+    quit(first)
+    expect read_file("book") == `{"best_laps":[[["ada","rehearsal"],0]]}`
+
+    second = open_game()
+    expect not press(second, "").contains("Delay")
+    expect press(second, "b").contains("Ada 0 open locked")
+    quit(second)
+  })
+}
+
+test "a delay that isn't a whole number from 0 to 250 is refused in one line" with scenarios {
+  on_one_machine(() => {
+    for value in ["251", "-1", "1.5", "soon", "", "100ms", "99999999999999999999"] {
+      outcome = run_command("--delay {value}")
+      expect outcome.exit_code == 2 and outcome.stdout == ""
+      expect outcome.stderr.lines().size == 1 and outcome.stderr.contains("--delay")
+    }
+  })
+}
+
+test "the help lists --delay" with scenarios {
+  on_one_machine(() => { expect run_command("--help").stdout.contains("--delay MS") })
 }

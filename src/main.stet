@@ -11,14 +11,16 @@ import ./app { App }
 import ./book { Book }
 import ./book_file
 import ./outbox { Backlog }
+import ./partner { Delay }
 import ./view
 
 // Clap slightly faster than your partner, until you have lapped them by exactly one beat.
 data Options {
-  book: cli.File?,  // keep your best laps here, and not in ~/.gain-one-clap.json
+  book: cli.File?,   // keep your best laps here, and not in ~/.gain-one-clap.json
+  delay: Delay = 0,  // count your claps this much earlier
 }
 
-Options is cli.Cli { book as "--book PATH" }
+Options is cli.Cli { book as "--book PATH", delay as "--delay MS" }
 
 // How long the program has to finish after a signal such as SIGTERM.
 const time_to_stop = 5s
@@ -82,7 +84,7 @@ pub fn main() -> u8 {
     }
   }
 
-  var app = App.new(laps)
+  var app = App.new(laps, options.delay)
   ending = run_on_screen(edit app, path) catch e {
     return io.report(1, "gain-one-clap: can't use the terminal: {e}")
   }

@@ -3,7 +3,7 @@ import sim
 import sockets { FakeSignals }
 import system { FakeDisk, FakeEnv, FakeLog, FakeStdin, FakeStdout }
 import unix { FakeTerminal }
-import ./cases { jumps }
+import ./cases { jumps, late }
 import ./cast { Member }
 import ./players { Player }
 import ./terminals { SlowTerminal }
@@ -220,8 +220,7 @@ test "the bell rings at the partner's clap, and not at the next frame"
   press_at(1000, "\r")
   press_at(3400, "q")
   expect main() == 0
-  rung = Stdout.taken.filter(((_, data)) => data.has(7)).map(((at, _)) => at)
-  expect rung == [1000, 1750, 2500, 3250]
+  expect Stdout.bell_times() == [1000, 1750, 2500, 3250]
 }
 
 const home_book = "/home/me/.gain-one-clap.json"
@@ -280,4 +279,58 @@ test "a lap that the partner's clap completes is saved then, even if the termina
   press_at(at, each("q", "\x03"))
   _ = main()
   expect saved_score() == if at < 6990 { none } else { 0 }
+}
+
+test "with a delay, late claps make a lap, and the bell keeps its time"
+    with Stdout = SlowTerminal {} {
+  run_as_written()
+  sim.set_max_delay(0ms)
+  Env.arguments = ["--delay", "100"]
+  perform_at(1000, "\r", late(jumps()))
+  press_at(10_000, "q")
+  expect main() == 0 and saved_score() == 0
+  expect Stdout.bell_times() == List.filled_by(9, beat => 1000 + 750 * beat)
+  expect Stdout.screen_at(1000).contains("Delay 100 ms")
+  for at in 1500..7200 by 375 {
+    screen = Stdout.screen_at(at)
+    expect screen.contains("Delay 100 ms") and screen.contains("Keeping own time")
+  }
+
+  results = Stdout.screen_at(10_000)
+  expect results.contains("9 claps to 8") and results.contains("★★☆ 2 lurches")
+}
+
+test "with a delay, the bell rings when the tugged partner claps" with Stdout = SlowTerminal {} {
+  run_as_written()
+  sim.set_max_delay(0ms)
+  Env.arguments = ["--delay", "100"]
+  (pressed, next_bell) = each((880, 1512), (970, 1512), (971, 1500), (830, 1490))
+  perform_at(1000, "\r", [pressed])
+  press_at(3000, "q")
+  expect main() == 0 and Stdout.bell_times() == [1000, 1750, 1000 + next_bell]
+}
+
+test "a delay of 0 is no delay" with Stdout = SlowTerminal {} {
+  run_as_written()
+  sim.set_max_delay(0ms)
+  if each(false, true) { Env.arguments = ["--delay", "0"] }
+  perform_at(1000, "\r", late(jumps()))
+  press_at(7200, "q")
+  expect main() == 0 and not Stdout.output(0, 7200).contains("Delay")
+  expect Stdout.screen_at(1900).contains("-0.13 beat")
+  screen = Stdout.screen_at(7200)
+  expect screen.contains("Claps: you 9") and screen.contains("Start together  ○ ○ ○ ○")
+}
+
+test "with a delay, a slow terminal ends with the same lap and the same graph"
+    with Stdout = SlowTerminal { bytes_per_second: 10_000, stall: (3000, 12_000) } {
+  run_as_written()
+  Env.arguments = ["--delay", "250"]
+
+  // Elsa answers a beat late anyway, so the delay changes nothing that she does.
+  claps = winning_claps(:elsa)
+  press_at(1000, "\x1b[D\x1b[D\r")
+  for at in late(claps, 250) { press_at(at, " ") }
+  press_at(600_000, "q")
+  expect main() == 0 and Stdout.screen_at(600_000) == results_of(:elsa, claps)
 }

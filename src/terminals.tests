@@ -35,6 +35,10 @@ pub fn SlowTerminal.output(self, from: Int, to: Int) -> List<u8> {
   @taken.filter(((at, _)) => from <= at < to).flat_map(((_, data)) => copy data)
 }
 
+pub fn SlowTerminal.bell_times(self) -> List<Int> {
+  @taken.filter(((_, data)) => data.has(7)).map(((at, _)) => at)
+}
+
 pub fn SlowTerminal.screen_at(self, time: Int) -> Text {
   var pane = tui.Pane.new(80, 24, 0)
   _ = pane.push(@output(0, time))

@@ -9,6 +9,7 @@ import ./coach
 import ./graph
 import ./inks
 import ./levels
+import ./partner { Delay }
 import ./piece { Ending, Piece }
 import ./ring
 import ./words
@@ -116,6 +117,12 @@ fn welcome(app: App) {
   })
 
   invitation(app)
+  delay_notice(app.delay)
+}
+
+// This floats, so that it takes no room from the instructions or the ring.
+fn delay_notice(delay: Delay) {
+  if delay != 0 { ui.overlay(:top_right, () => ui.label("Delay {delay} ms ")) }
 }
 
 fn best_laps(laps: Book) {
@@ -147,6 +154,7 @@ fn performance(member: Member, piece: Piece) {
   }))
 
   ui.styled_text([status(member, piece)], wraps: false, align: :center)
+  delay_notice(piece.delay)
 }
 
 fn status(member: Member, piece: Piece) -> Run {

@@ -1,4 +1,4 @@
-import ./cases { both_holds, jumps, lapped_at, opening, smooth_lap }
+import ./cases { both_holds, jumps, lapped_at, late, opening, smooth_lap }
 import ./levels { Level }
 import ./players { Player }
 
@@ -11,8 +11,8 @@ const left = "\x1b[D"
 // The game on a screen with no terminal, and the time there.
 type Seat { app: App, session: ui.Session, now: Int = 0 }
 
-fn Seat.new(size: (Int, Int) = (80, 24), book: Book = Book.new()) -> Seat {
-  var seat = Seat { app: App.new(book), session: ui.Session.new(size) }
+fn Seat.new(size: (Int, Int) = (80, 24), book: Book = Book.new(), delay: Delay = 0) -> Seat {
+  var seat = Seat { app: App.new(book, delay), session: ui.Session.new(size) }
   _ = seat.screen()
   seat
 }
@@ -626,4 +626,69 @@ test "at 80 by 24, nothing is cut short and no key is parted from its help" {
   results = seat.screen()
   expect not welcome.contains("…") and welcome.contains("m mute")
   expect not results.contains("…") and results.contains("r Ada again")
+}
+
+test "the welcome and every piece name the delay, and it covers nothing" {
+  size = each((80, 24), (40, 16))
+  var near = Seat.new(size, lapped_at(Level.all)), far = Seat.new(size, lapped_at(Level.all), 250)
+  choice = right.repeat(each(0..cards.size)) + down.repeat(each(0..3))
+  for keys in [choice, "\r"] {
+    near.press(keys)
+    far.press(keys)
+    expect far.screen().contains("Delay 250 ms") and not near.screen().contains("Delay")
+    expect far.screen().replace("Delay 250 ms", "").words().list() == near.screen().words().list()
+  }
+}
+
+test "the delay lasts from piece to piece" {
+  var seat = Seat.new(delay: 100)
+  _ = seat.results("\r", late(jumps()))
+  seat.perform(each("\r", "r", left + "\r"), [100])
+  expect seat.screen().contains("Delay 100 ms") and seat.piece().course.gaps == [0]
+}
+
+test "with no delay, late claps pass no hold" {
+  var seat = Seat.new()
+  seat.perform("\r", late(jumps()))
+  piece = seat.piece()
+  expect piece.course.gaps[..4] == [-131, -115, -99, -83]
+  expect piece.claps.size == 9 and piece.course.passed.is_empty() and piece.ending is none
+}
+
+test "a lap is scored by where its claps count" {
+  var seat = Seat.new(delay: 250)
+  screen = seat.results("\r", [1000, 1750, 2500, 3250, 3625, 4405, 5125, 5875, 6250])
+  expect screen.contains("You lapped Ada!  9 claps to 8") and screen.contains("Score 5,")
+}
+
+test "the partner is tugged toward where a clap counts" {
+  var seat = Seat.new(delay: 100)
+  seat.perform("\r", [880])
+  expect seat.piece().course.gaps == [-39] and seat.screen().contains("Waiting  ██████████ 12 ms")
+}
+
+test "clapping together is judged by where the clap counts" {
+  var seat = Seat.new(delay: 100)
+  last = each(6150, 6151)
+  seat.perform("\r", late(jumps()[..8]) + [last])
+  seat.wait(200)
+  expect seat.piece().ending == if last == 6150 { :lapped } else { none }
+}
+
+test "a lurch is judged by where the clap counts" {
+  (last, gap, ending) = each((6670, 147, none), (6669, 162, some(Ending.lurched)))
+  var seat = Seat.new(book: lapped_at([:rehearsal]), delay: 40)
+  seat.perform("\r", late(opening, 40) + [last])
+  expect seat.piece().course.gaps.last_items(2) == [0, gap] and seat.piece().ending == ending
+}
+
+test "Esc isn't shifted, and goes back if the only clap was too early to count" {
+  var seat = Seat.new(delay: 100)
+  seat.perform("\r", [99])
+  seat.press(escape)
+  expect seat.app.stage is :welcome
+  seat.perform("\r", [100])
+  seat.wait(650)
+  seat.press(escape)
+  expect seat.screen().contains("You stopped before lapping Ada.  1 clap to 2")
 }
