@@ -42,7 +42,7 @@ fn save_lap(edit app: App, path: Path?) {
 
 // Runs the view until it ends. Its output is deferred, so that a slow terminal never delays a key.
 fn run_view(edit app: App, path: Path?) -> ui.Ending {
-  with ScreenIo = outbox.Deferred {} {
+  ending = with ScreenIo = outbox.Deferred {} {
     ui.run(
       edit app,
       // A clap just after Esc mustn't be read as Alt-Space.
@@ -56,6 +56,11 @@ fn run_view(edit app: App, path: Path?) -> ui.Ending {
       },
     )
   }
+
+  // With a delay, the partner's clap that completes a lap may have sounded, and not been counted.
+  if app.stage is :playing(_, piece) { app.finish(piece.now) }
+  if app.needs_saving() { save_lap(edit app, path) }
+  ending
 }
 
 // Takes over the terminal, runs the view until it ends, and then puts the terminal back.

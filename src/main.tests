@@ -334,3 +334,18 @@ test "with a delay, a slow terminal ends with the same lap and the same graph"
   press_at(600_000, "q")
   expect main() == 0 and Stdout.screen_at(600_000) == results_of(:elsa, claps)
 }
+
+test "with a delay, quitting doesn't cost a lap whose last clap has sounded"
+    with Stdout = SlowTerminal {} {
+  run_as_written()
+  sim.set_max_delay(0ms)
+  Stdout.stall = each((0, 0), (3000, 9000))
+  Env.arguments = ["--delay", "30"]
+
+  // The last clap tugs Ada's to 5988, which is counted at 6018.
+  perform_at(1000, "\r", late(jumps()[..8] + [5950], 30))
+  (key, at) = (each("q", "\x03", ""), each(6987, 6989, 7017, 7019))
+  if key == "" { Signals.after(Duration.from_ms(at), :term) } else { press_at(at, key) }
+  _ = main()
+  expect saved_score() == if at < 6988 { none } else { 0 }
+}
