@@ -74,6 +74,18 @@ test "a metronome that's slightly fast can't lap anyone, since it never holds" {
   expect piece.ending == :ran_away
 }
 
+test "a player who echoes each bell by their delay has no gap, and never tugs" (delay: Delay) {
+  member = each(Member.all)
+  var piece = member.piece(0, each(Level.all), delay)
+  for beat in 0..12 {
+    piece.advance(beat * member.period)
+    expect piece.sounding().last == piece.now
+    piece.clap(piece.now + delay)
+  }
+
+  expect piece.course.gaps == List.filled(12, 0) and piece.claps.all(clap => not clap.has_tugged)
+}
+
 test "every level has the same holding points, and a concert or an encore takes eight claps" {
   member = each(Member.all)
   expect member.holds(each(:concert, :encore))

@@ -131,7 +131,7 @@ pub fn Partner.hear(edit self, at: Int, delay: Delay = 0) {
   spec aim = on_pulse + given_way(old @due - on_pulse, late_by, old @habits.pull)
   claim @due == if moves_this_beat and not has_rung { max(aim, at + delay + 1) } else { old @due }
 
-  // The next beat takes what this one was too late for, which is nothing if there's no delay.
+  // The next beat takes what this one was too late for.
   spec missed = if not moves_this_beat {
     0
   } else if has_rung {
@@ -140,13 +140,23 @@ pub fn Partner.hear(edit self, at: Int, delay: Delay = 0) {
     min(aim - (at + delay + 1), 0)
   }
 
-  claim if delay == 0 { missed == 0 and not has_rung }
   claim @owed
     == if is_tugged and @habits.manner.next_beat {
       given_way(old @owed + missed, late_by, @habits.pull)
     } else {
       max(-@habits.pull, min(old @owed + missed, @habits.pull))
     }
+
+  // With no delay, nothing is ever too late.
+  claim if delay == 0 {
+    @due == (if moves_this_beat { aim } else { old @due })
+      and @owed
+        == if is_tugged and @habits.manner.next_beat {
+          given_way(old @owed, late_by, @habits.pull)
+        } else {
+          old @owed
+        }
+  }
 
   lateness = @lateness(at)
   if lateness.abs() > @habits.reach { return }
