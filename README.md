@@ -49,6 +49,20 @@ Your best score for each of the 18 pieces is kept in `~/.gain-one-clap.json`, or
 several games can share one book. If a save fails, the results say so, and the lap counts until you
 quit. If the file isn't a book, the game names it, leaves it alone and exits with 1.
 
+## Over a slow link
+Over a remote link, the ring and the bell reach you late, and your key takes time to get back.
+`tmp/main --delay 70` counts each clap as made 70 ms before its key arrived. It takes a whole number
+from 0 to 250, and lasts until you quit. The bell, the hand and the other keys keep their timing, and
+laps go in the same book.
+
+To choose a value, start with the time there and back that `ping` gives for the machine that runs
+the game. Then play Ada's rehearsal, clap dead on her bell, and read the gap in the middle of the
+ring. For each 0.01 beat that it's usually below 0, add about 7 ms, and if it's above 0, take as much
+off. A link whose lag keeps changing can only be allowed for on average.
+
+Your partner can't answer a clap before its key arrives. If an early clap is too late to hurry one
+beat, it hurries the next.
+
 ## On a slow terminal
 A terminal that's slow to take output, or stops taking it, doesn't change when your claps count. Two
 limits remain.
@@ -56,20 +70,28 @@ limits remain.
   less skips frames, and shows the ring and rings the bell late, by whatever it has buffered. Your
   partner doesn't wait for it.
 - A clap is timed when the program reads it. That can be a few milliseconds late, while a frame is
-  worked out. A busy machine, or a link that holds up your keys, makes it later still.
+  worked out. A busy machine, or a link that holds up your keys, makes it later still. `--delay`
+  allows for the steady part of that.
 
 ## What's proved
-These hold at every level, for any claps at any times, given the times that the screen passes to the rules. The
-proofs stop there, and say nothing of the clock, the keys or what's drawn.
+These hold at every level and with any delay, for any claps at any times, given the times that the
+screen passes to the rules. The proofs stop there, and say nothing of the clock, the keys or what's
+drawn.
 - A piece is played with the habits and holding points of the partner that it was started with, at
   the level that it was started at. Holds take four claps in a rehearsal, and otherwise eight. Each
   clap and frame that the screen passes on reaches it, with its time.
+- Every piece has the delay that the game began with. A clap counts as made that long before its key
+  arrived, and is ignored if that's before the piece began.
+- If each of your keys arrives exactly your delay after the partner's clap, every gap is 0 and the
+  partner keeps its own time.
 - No beat of the partner's differs from its own pulse by more than its pull.
 - The partner is off its pulse only if you've already made a clap within its reach, during this beat
   or at most one long beat before it. It never moves away from your clap, or claps before the clap
-  that it's answering.
+  that it's answering. While a piece goes on, no key moves a clap that the partner has already made,
+  or brings one forward to before the key arrived.
 - When the partner hears a close clap that it heeds, it goes half way to it, as far as its pull
-  allows, in the beats that its manner says. It hears each of your claps, just once.
+  allows, in the beats that its manner says. What a delay makes too late for one beat goes in the
+  next, and with no delay nothing does. It hears each clap that counts, just once.
 - A piece ends in a lap exactly when you've made one more clap than the partner, your latest claps
   are within 50 ms of each other, you've passed every holding point in order, and no lurch has lost
   it. The counts start from a pair of claps that are at most half a beat apart.
@@ -102,6 +124,8 @@ proofs stop there, and say nothing of the clock, the keys or what's drawn.
   advice, the stars and the bell.
 - The timing of keys, and that a slow or stalled terminal doesn't change it. That's tested to the
   millisecond on a simulated terminal, and coarsely on a real one.
+- That `--delay` is read, checked and shown, that the bell and the hand keep their timing with it, and
+  that quitting doesn't cost a lap whose last clap has sounded.
 - That an encore hides the hand, which piece is offered first, and what the book's page and the
   results say of scores.
 - That a lap is saved before the game can quit, that games which save at once keep each other's
