@@ -74,45 +74,56 @@ limits remain.
   allows for the steady part of that.
 
 ## What's proved
-These hold at every level and with any delay, for any claps at any times, given the times that the
-screen passes to the rules. The proofs stop there, and say nothing of the clock, the keys or what's
-drawn.
-- A piece is played with the habits and holding points of the partner that it was started with, at
-  the level that it was started at. Holds take four claps in a rehearsal, and otherwise eight. Each
-  clap and frame that the screen passes on reaches it, with its time.
+These hold at every level and with any delay, for any claps at any times. The proofs cover the rules,
+given the times that the screen passes to them. They say nothing of the clock, the keys, the bell or
+what's drawn.
+
+Your claps
 - Every piece has the delay that the game began with. A clap counts as made that long before its key
   arrived, and is ignored if that's before the piece began.
-- If each of your keys arrives exactly your delay after the partner's clap, every gap is 0 and the
+- Each clap that the screen passes on reaches the piece, and your partner hears it once if it counts.
+  Drawing more frames or fewer never changes how a piece comes out.
+- If each of your keys arrives exactly your delay after your partner's clap, every gap is 0 and your
   partner keeps its own time.
-- No beat of the partner's differs from its own pulse by more than its pull.
-- The partner is off its pulse only if you've already made a clap within its reach, during this beat
-  or at most one long beat before it. It never moves away from your clap, or claps before the clap
-  that it's answering. While a piece goes on, no key moves a clap that the partner has already made,
-  or brings one forward to before the key arrived.
-- When the partner hears a close clap that it heeds, it goes half way to it, as far as its pull
-  allows, in the beats that its manner says. What a delay makes too late for one beat goes in the
-  next, and with no delay nothing does. It hears each clap that counts, just once.
-- A piece ends in a lap exactly when you've made one more clap than the partner, your latest claps
+
+Your partner
+- It plays with its own habits, and never shortens or stretches a beat by more than its pull.
+- It leaves its pulse only for a clap that you've already made within its reach, in this beat or
+  about a beat before it.
+- When it heeds a clap, it moves half way toward it, as far as its pull allows, and never away. Its
+  habits say whether that's in this beat, the next or both.
+- While a piece goes on, no key moves a clap that your partner has already made, or brings one
+  forward to before the key arrived.
+- If a delay makes an answer too late for one beat, it goes in the next, as far as the pull allows.
+  So with a delay, an early clap can get a different gap, and narrowly miss a lap or be a lurch. With
+  no delay, no answer is ever too late.
+
+Winning and losing
+- A piece ends in a lap exactly when you've made one more clap than your partner, your latest claps
   are within 50 ms of each other, you've passed every holding point in order, and no lurch has lost
-  it. The counts start from a pair of claps that are at most half a beat apart.
+  it. The counts start from a pair of claps that are at most half a beat apart. With a delay, your
+  partner's clap is counted that long after its bell.
 - A holding point is passed only by a full run of claps in its stretch, after the one before it was
-  passed. Every clap in the current stretch counts, except a lurch that loses the piece.
-- A concert or an encore is lost at your first lurch after the opening hold, so you never win one
-  with such a lurch. Otherwise a piece is lost exactly when you're three claps behind or four ahead.
-- A piece comes out the same however often it's brought up to date for a frame.
-- When you leave a piece that you've joined, its results have all of your claps, and it isn't
-  stopped with one of the partner's still due. The partner on offer then has a different pull, and a
-  different manner or reach.
-- If your latest clap is in the yellow stretch but a whole number of beats out, the advice that's
-  chosen is to add a clap if you're behind, and to leave one out if you're ahead. In a concert or an
-  encore it's to drift forward or back, and is never to add a clap or leave one out.
-- A clap doesn't dismiss the results. What each key does is only tested.
-- A level is offered or played only if the book has laps of that partner's lower levels.
-- A score is the mean distance of the runs that passed the holds, rounded with halves going up.
-- From the moment of a lap, the game's book has its score or a better one. No best in it is lost or
-  made worse, and it gains only the scores of your laps and what a save reports from the file.
-- What's worked out for a save reads back as a book, with the better of the file's entry and the
-  game's for each piece, and nothing else. Reading and writing the file are only tested.
+  passed. A run is four claps in a rehearsal, and otherwise eight. Every clap in the current stretch
+  counts, except a lurch that loses the piece. Which holding points each partner has is only tested.
+- A concert or an encore is lost at your first lurch after the opening hold. Apart from that, a piece
+  is lost exactly when you're three claps behind or four ahead.
+- If your latest clap is in the yellow stretch but a whole number of beats out, you're advised which
+  way to make it up: in a rehearsal by adding a clap or leaving one out, and otherwise by drifting. A
+  concert or an encore never advises you to add a clap or leave one out.
+- If you stop a piece that you've joined, its results count every clap that either of you had made.
+- After a piece that you've joined, the partner on offer has a different pull, and a different reach
+  or way of answering. A clap doesn't dismiss the results, though what each key does is only tested.
+
+Levels, scores and the book
+- Only an open level is offered or played, and a piece keeps the level that it was started at. That
+  it takes laps of the lower levels to open one is only tested.
+- A score is the mean distance from their holding points of the claps that passed the holds, rounded
+  with halves going up.
+- From the moment of a lap until you quit, the game's book has its score or a better one. No best in
+  it is lost or made worse, and it gains only your laps and those that a save finds in the file.
+- The text that a save prepares reads back as a book. For each piece it has the better of the file's
+  entry and the game's, and nothing else. Reading and writing the file are only tested.
 
 ## What's only tested
 - That each card gives the numbers that its partner plays by, that each partner does what its
