@@ -43,3 +43,47 @@ All of this was with the built game on a real terminal.
   lapped at once on one book, and the best was kept. Permissions weren't tried.
 - Screens from 1 by 1 to 1000 by 300, and ten minutes of random keys, pastes, resizes and stops.
   Nothing panicked.
+
+## 2027-01-07, a second look
+This looked where the review above didn't. One more small bug, in the graph, and no wrong ruling or
+damaged book. The bug above is still there.
+
+### Bug: the graph can label a gap of 0 as 0.20, or even as 1.00
+- **Input:** at 80 by 24 with no book, press Left for Fitz. Clap in unison at 600, 1200, 1800 and
+  2400, stumble and clap at 3900, and press Esc at 4000.
+- **Right answer:** the first four claps have a gap of 0, so their line reads as 0.00.
+- **What it did:** it drew them along the row labelled `0.20`, which is Fitz's first holding point.
+  There's no `0.00` on the axis, so the player seems to have held a point that they never reached.
+- **It's worse on a small screen,** though rule 7 in NOTES.md says that 40 by 16 is enough. At that
+  size, with all 18 lapped, clap at Ada's 750, 1500, 2250 and 3000, and press Esc. The graph is one
+  flat line labelled `1.00`, a whole lap, for a player who gained nothing.
+
+### Known gaps, for the owner to decide
+1. **Ctrl-Z pauses for only a second if the game wasn't started from a shell prompt,** as with
+   `tmux new 'exec tmp/main'`. The screen goes blank, and then the piece goes on by itself, so a
+   player who walks away loses it. Space in that second still counts as a clap. NOTES.md says just
+   "Ctrl-Z pauses a piece". `ssh -t HOST tmp/main` is likely the same, but I didn't try it.
+2. **At 80 by 12, the names in the ring can cover the player's marker.** With Fitz, it's gone at gaps
+   of 0.20 and 0.23, which are in his first yellow stretch. With Ada it always showed at 80 by 14,
+   40 by 16 and 80 by 24.
+3. **A stop from outside doesn't pause a piece.** After SIGSTOP or SIGTSTP, and SIGCONT 4 s later,
+   Ada had carried on without the player.
+4. **`--book=~/book` takes the `~` literally,** since the shell leaves it there. The game starts with
+   an empty book, and the first sign of trouble is "This lap wasn't saved".
+5. **A paste whose end never arrives takes every key,** even q and Ctrl-C. After `ESC [200~` alone,
+   the game still couldn't be quit 18 s later. A terminal would have to lose the end for this.
+
+### What else I tried, and found right
+- Twenty hand-edited books and other JSON files: `{}`, extra or repeated fields, unknown partners,
+  scores of -1, 5.5 and 126, deep nesting and a byte-order mark. Each either opened and kept its
+  laps, or was refused in one line and left as it was.
+- A save keeps the book's mode, and one that hits a file-size limit is reported and leaves the old
+  book. HOME can be relative, linked or oddly named. Being denied permission is still untried.
+- Ctrl-S, Ctrl-D, Ctrl-L, Enter, arrows, function keys and focus reports in mid-piece cost no clap.
+  Piped input or output is refused in one line, and a closed terminal ends the game, even with
+  SIGHUP ignored.
+- The jumps lap Ada on screens up to 640 by 180. Their score is 0 to 2 up to 320 by 90, and at most 5
+  beyond that. Over eight minutes of listening, no bell was over 7 ms late, and memory stayed at 4 MB.
+- In a test, a player who did only what the advice said joined at every 10 ms of the beat, in each
+  rehearsal and concert, with a delay of 0 and of 250. It never lost, and lapped in 1,612 of 1,620
+  pieces. In the other eight, all with Fitz at 250, it was still playing after 400 claps.
