@@ -1,10 +1,7 @@
 # Notes
 
 ## Open questions about the spec
-- **With a delay, what if an early clap arrives too late to hurry the beat that it counts in?** That
-  beat's bell may have rung already, and rules 1 and 2 forbid moving it. So my partner hurries as far
-  as it still can, and puts the rest of its answer in the next beat, within that beat's pull. Fitz's
-  two answers can then fall in one beat. Gaps and clapping together go by the bell as it rang.
+None.
 
 ## Rules that must always hold
 These hold at every level, and with any delay.
@@ -71,6 +68,10 @@ These hold at every level, and with any delay.
 - With a delay, the partner's clap is counted that long after its bell, since a clap of the player's
   may still count as before it. So a lap or a loss that it brings comes that much later. Esc or
   quitting counts it at once.
+- With a delay, an early clap can arrive too late to hurry the beat that it counts in. The partner
+  hurries as far as it still can, and puts the rest of its answer in the next beat, within that
+  beat's pull. Fitz's two answers can then fall in one beat. Gaps and clapping together go by the
+  bell as it rang.
 - With a delay, the hand shows where a clap will land if its key arrives that much later. "You"
   lights up when the key arrives.
-- Ctrl-Z pauses a piece. Only the book is saved between runs.
+- Only the book is saved between runs.

@@ -42,6 +42,7 @@ thousandths of a beat. Lower is better.
 | b | Show the book of your best laps. b or Esc goes back |
 | m | Turn the bell off or on |
 | q | Quit |
+| Ctrl-Z | Pause, but only in a game that was started from a shell prompt |
 
 ## The book
 Your best score for each of the 18 pieces is kept in `~/.gain-one-clap.json`, or wherever
