@@ -168,3 +168,69 @@ test "a delay that isn't a whole number from 0 to 250 is refused in one line" wi
 test "the help lists --delay" with scenarios {
   on_one_machine(() => { expect run_command("--help").stdout.contains("--delay MS") })
 }
+
+// The lines that the game printed after its screen had closed.
+fn last_words(game: HostProcess) -> List<Text> {
+  output = game.terminal_output()
+  (_, some(after)) = output.cut_text("\x1b[?1049l") else panic("the screen wasn't closed")
+  var pane = tui.Pane.new(200, 24, 0)
+  _ = pane.push(after.bytes)
+  pane.frame(0).text().trim().lines().map(line => Text(line))
+}
+
+fn reports_lost_lap(game: HostProcess, book: Str) -> Bool {
+  last_words(game) is [line] and line.contains("wasn't saved") and line.contains(book)
+}
+
+test "a lap that wasn't saved is reported at the end, whether or not the results were shown"
+    with scenarios {
+  (key, at, status) = each(("q", 6100, 1), ("q", 7200, 1), ("q", 8500, 1), ("\x03", 6100, 130))
+  on_one_machine(() => {
+    game = open_game("nofolder/book")
+    perform(game, jumps())
+    pause(at - 6000)
+    game.type_text(key)
+    expect game.wait_for_exit(5s) == status and reports_lost_lap(game, "nofolder/book")
+  })
+}
+
+test "a game with no lap has nothing to report, even if it couldn't have saved one" with scenarios {
+  on_one_machine(() => {
+    game = open_game("nofolder/book")
+    perform(game, jumps()[..4])
+    pause(100)
+    quit(game)
+    expect last_words(game).is_empty()
+  })
+}
+
+const adas_lap = `{"best_laps":[[["ada","rehearsal"],0]]}`
+
+test "a lap that's only counted on quitting is saved, or else reported" with scenarios {
+  book = each("book", "nofolder/book")
+  on_one_machine(() => {
+    game = open_game(book, "--delay 250")
+    perform(game, late(jumps()[..8], 250) + [6210])
+    pause(15)
+    game.type_text("q")
+    status = game.wait_for_exit(5s)
+    if book == "book" {
+      expect status == 0 and last_words(game).is_empty() and read_file(book) == adas_lap
+    } else {
+      expect status == 1 and reports_lost_lap(game, book)
+    }
+  })
+}
+
+test "a file that turns out not to be a book is left as it is, and the lap is reported"
+    with scenarios {
+  on_one_machine(() => {
+    game = open_game("mine")
+    write_file("mine", "hello")
+    perform(game, jumps())
+    pause(100)
+    game.type_text("q")
+    expect game.wait_for_exit(5s) == 1 and reports_lost_lap(game, "mine")
+    expect read_file("mine") == "hello"
+  })
+}

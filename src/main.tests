@@ -262,7 +262,8 @@ test "a lap that can't be saved says so, and counts until the game ends"
   perform_at(1000, "\r", jumps())
   press_at(10_000, "\x1b[D\r")
   press_at(11_000, "q")
-  expect main() == 0 and Fs.files.is_empty()
+  expect main() == 1 and Fs.files.is_empty()
+  expect Log.lines is [line] and line.contains("wasn't saved")
   expect Stdout.screen_at(10_000).contains("Score 0, a new best!  This lap wasn't saved.")
   expect Stdout.screen_at(11_000).contains("Concert")
 }
