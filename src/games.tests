@@ -5,6 +5,7 @@ import sim
 import tasks
 import extra/tui
 import server/scenarios { HostProcess, read_file, run_command, start_command, write_file }
+import ./book_file
 import ./cases { jumps, late, smooth_lap }
 import ./main
 
@@ -232,5 +233,78 @@ test "a file that turns out not to be a book is left as it is, and the lap is re
     game.type_text("q")
     expect game.wait_for_exit(5s) == 1 and reports_lost_lap(game, "mine")
     expect read_file("mine") == "hello"
+  })
+}
+
+type Outcome = good_lap | poor_lap | given_up
+data Round { can_save: Bool, outcome: Outcome }
+type Rounds = List<Round> where 1 <= it.size <= 3
+type Wait = Int where 0 <= it <= 2000
+type Exit = q | ctrl_c | sigterm | sigint | hangup
+
+fn allow_saves(is_allowed: Bool) {
+  file_details.chmod("shelf", if is_allowed { 0o755 } else { 0o555 })
+}
+
+// Plays Ada's rehearsal, and returns the score if it's a lap.
+fn play_round(game: HostProcess, round: Round, is_first: Bool) -> Int? {
+  (claps, points): (List<Int>, Int?) = match round.outcome {
+    :good_lap => (jumps(), 0)
+    :poor_lap => (jumps(4155), 5)
+    :given_up => ([750], none)
+  }
+
+  if not is_first { game.type_text("\x1b") }
+  pause(100)
+  allow_saves(round.can_save)
+  perform(game, claps, if is_first { "\r" } else { "\x1b[D\x1b[B\r" })
+  pause(1)
+  points
+}
+
+// Returns the status that it would end with if nothing were wrong.
+fn end_game(game: HostProcess, exit: Exit) -> Int {
+  match exit {
+    :q => game.type_text("q")
+    :ctrl_c => game.type_text("\x03")
+    :sigterm => game.signal(:term)
+    :sigint => game.signal(:int)
+    :hangup => game.signal(:hup)
+  }
+
+  match exit {
+    :q => 0
+    :ctrl_c | :sigint => 130
+    :sigterm => 143
+    :hangup => 129
+  }
+}
+
+test "however a game ends, each lap is saved or the player is told" (
+  rounds: Rounds,
+  wait: Wait,
+  exit: Exit,
+) with scenarios {
+  on_one_machine(() => {
+    io.make_folders("shelf")
+    game = open_game("shelf/book")
+    game.resize(4, 4)
+    var scores = List<Int>(), is_lost = false
+    for index, round in rounds {
+      points = play_round(game, round, index == 0) else continue
+      scores.push(points)
+      is_lost = not round.can_save
+    }
+
+    allow_saves(not is_lost)
+    pause(wait)
+    usual = end_game(game, exit)
+    status = game.wait_for_exit(5s)
+    if is_lost {
+      expect reports_lost_lap(game, "shelf/book") and status == if exit is :q { 1 } else { usual }
+    } else {
+      expect last_words(game).is_empty() and status == usual
+      expect book_file.load("shelf/book").best(:ada, :rehearsal) == scores.min()
+    }
   })
 }
