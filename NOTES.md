@@ -23,7 +23,8 @@ These hold at every level, and with any delay.
 9. I can't play a level that I haven't opened.
 10. The book gains only laps that I earned, and a saved best is never lost or made worse, even by a
     crash or a second game. A file that isn't a book is never changed.
-11. A lap is saved when it's made, or else its results say that it wasn't.
+11. A lap is saved when it's made, or else its results say that it wasn't. When the game ends, each
+    lap that I made has been saved, or I'm told that it wasn't.
 12. With no delay, or a delay of 0, every piece goes exactly as it did before there was `--delay`.
 13. If I press Space exactly my delay after each of my partner's claps, my gap stays at 0 and my
     partner keeps its own time.

@@ -12,7 +12,7 @@ pub type Stage = welcome | playing(Member, Piece) | reviewing(Member, Piece)
 pub type Saving = due | saved | failed
 
 // `to_beat` is the best score before this one.
-pub data Lap { score: Score, to_beat: Score?, saving: Saving = :due }
+pub data Lap { score: Score, to_beat: Score? }
 
 // Whether the piece on the screen is a lap of this member at this level, with this score.
 spec fn shows_lap(stage: Stage, member: Member, level: Level, points: Score?) -> Bool {
@@ -26,6 +26,8 @@ spec fn shows_lap(stage: Stage, member: Member, level: Level, points: Score?) ->
 pub type App {
   pub readonly stage: Stage = :welcome,
   pub readonly book: Book,
+  // A save takes the whole book, so this is about every lap so far.
+  pub readonly saving: Saving = :saved,
   // This is none unless the piece on the screen was lapped.
   pub readonly lap: Lap? = none,
   // The partner and the level that are on offer.
@@ -73,6 +75,13 @@ pub type App {
     every member: Member, level: Level {
       @book.best(member, level) == (old @book).best(member, level)
         or shows_lap(@stage, member, level, @book.best(member, level))
+    }
+  }
+
+  // A new lap is unsaved, and stays so until a save is noted, whatever is played meanwhile.
+  claim every method except [note_saved] {
+    if @saving is :saved {
+      old @saving is :saved and @book == old @book and (@lap is none or @lap == old @lap)
     }
   }
 
@@ -124,17 +133,18 @@ pub fn App.take_sound(edit self) -> Bool {
 }
 
 // Scores the piece and enters it in the book, if it's a lap.
-fn enter_lap(edit laps: Book, member: Member, piece: Piece) -> Lap? {
+fn enter_lap(edit laps: Book, edit saving: Saving, member: Member, piece: Piece) -> Lap? {
   if piece.ending != :lapped { return none }
   lap = Lap { score: score.of(piece.course), to_beat: laps.best(member, piece.course.level) }
   laps.record(member, piece.course.level, lap.score)
+  saving = :due
   lap
 }
 
 pub fn App.advance(edit self, now: Int) {
   if edit @stage is :playing(member, piece) {
     piece.advance(now)
-    if @lap is none { @lap = enter_lap(edit @book, member, piece) }
+    if @lap is none { @lap = enter_lap(edit @book, edit @saving, member, piece) }
   }
 }
 
@@ -144,26 +154,29 @@ pub fn App.clap(edit self, now: Int) {
 
   if edit @stage is :playing(member, piece) {
     piece.clap(now)
-    if @lap is none { @lap = enter_lap(edit @book, member, piece) }
+    if @lap is none { @lap = enter_lap(edit @book, edit @saving, member, piece) }
   }
 }
 
-pub fn App.needs_saving(self) -> Bool { @lap?.saving == :due }
+pub fn App.needs_saving(self) -> Bool { @saving is :due }
+
+pub fn App.has_unsaved_lap(self) -> Bool { @saving is not :saved }
 
 // `found` is what the file held before the save, which may have another game's laps. It's none if
 // the save failed.
 pub fn App.note_saved(edit self, found: Book?) {
   claim book.comes_from(@book, old @book, found else old @book)
+  claim @has_unsaved_lap() == (found is none)
+
+  @saving = if found is none { :failed } else { :saved }
+  theirs = found else return
+  @book.merge(theirs)
 
   (:playing(member, piece) | :reviewing(member, piece)) = @stage else return
   edit lap = @lap else return
-  lap.saving = if found is none { :failed } else { :saved }
-  theirs = found else return
   if theirs.best(member, piece.course.level) is some(best) {
     lap.to_beat = min(best, lap.to_beat else best)
   }
-
-  @book.merge(theirs)
 }
 
 // Leaves the piece for its results, and offers the next partner. If the player never joined in,
@@ -187,7 +200,7 @@ pub fn App.finish(edit self, now: Int) {
   :playing(member, played) = @stage else return
   var piece = copy played
   piece.stop()
-  if @lap is none { @lap = enter_lap(edit @book, member, piece) }
+  if @lap is none { @lap = enter_lap(edit @book, edit @saving, member, piece) }
   if piece.has_begun() {
     @stage = :reviewing(member, piece)
     @offer(member.next())

@@ -76,6 +76,26 @@ fn run_on_screen(edit app: App, path: Path?) -> ui.Ending {
   ending
 }
 
+// Returns the status for the way that the game ended.
+fn play(edit app: App, path: Path?) -> u8 {
+  ending = run_on_screen(edit app, path) catch e {
+    return io.report(1, "gain-one-clap: can't use the terminal: {e}")
+  }
+
+  match ending {
+    :quit => 0
+    :interrupted => 130  // as a shell reports Ctrl-C
+  }
+}
+
+fn report_unsaved(status: u8, path: Path?) -> u8 {
+  if path is some(file) {
+    io.report(status, "gain-one-clap: a lap wasn't saved in {file.display()}")
+  } else {
+    io.report(status, "gain-one-clap: a lap wasn't saved, since there's no HOME and no --book")
+  }
+}
+
 pub fn main() -> u8 {
   options = cli.read<Options>("gain-one-clap") catch e { return cli.report(e) }
   path = book_path(options)
@@ -90,12 +110,7 @@ pub fn main() -> u8 {
   }
 
   var app = App.new(laps, options.delay)
-  ending = run_on_screen(edit app, path) catch e {
-    return io.report(1, "gain-one-clap: can't use the terminal: {e}")
-  }
-
-  match ending {
-    :quit => 0
-    :interrupted => 130  // as a shell reports Ctrl-C
-  }
+  status = play(edit app, path)
+  if not app.has_unsaved_lap() { return status }
+  report_unsaved(if status == 0 { 1 } else { status }, path)
 }

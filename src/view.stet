@@ -277,7 +277,7 @@ fn summary(member: Member, piece: Piece, ending: Ending) -> List<Run> {
 fn remarks(app: App) -> List<Run> {
   var runs = List<Run>()
   if app.lap is some(lap) { runs.push(score_remark(lap)) }
-  if app.lap?.saving == :failed {
+  if app.lap is not none and app.saving is :failed {
     runs.push(Run { text: "This lap wasn't saved.  ", style: inks.trouble })
   }
 

@@ -528,6 +528,15 @@ test "a lower score is a new best, and a tie or a higher one has the best to bea
   expect seat.app.book == before and before.best(:ada, :rehearsal) == 1
 }
 
+test "only the results of a lap say that it wasn't saved" {
+  var seat = Seat.new()
+  _ = seat.results("\r", jumps())
+  seat.app.note_saved(none)
+  expect seat.screen().contains("This lap wasn't saved.")
+  seat.press("r " + escape)
+  expect not seat.screen().contains("wasn't saved") and seat.app.has_unsaved_lap()
+}
+
 test "a smooth lap of a concert opens the encore, which it laps too" {
   var seat = Seat.new(book: lapped_at([:rehearsal]))
   for (key, level) in [("\r", Level.concert), (left + "\r", Level.encore)] {
