@@ -236,6 +236,19 @@ test "a file that turns out not to be a book is left as it is, and the lap is re
   })
 }
 
+test "a save that failed is tried again on quitting, even after another piece" with scenarios {
+  on_one_machine(() => {
+    game = open_game("later/book")
+    perform(game, jumps())
+    expect press(game, "").contains("This lap wasn't saved.")
+    expect press(game, "\r").contains("Claps: you 0, Bram 0")
+    expect press(game, "\x1b").contains("play with Bram")
+    io.make_folders("later")
+    quit(game)
+    expect last_words(game).is_empty() and read_file("later/book") == adas_lap
+  })
+}
+
 type Outcome = good_lap | poor_lap | given_up
 data Round { can_save: Bool, outcome: Outcome }
 type Rounds = List<Round> where 1 <= it.size <= 3
