@@ -293,8 +293,9 @@ fn end_game(game: HostProcess, exit: Exit) -> Int {
   }
 }
 
-test "however a game ends, each lap is saved or the player is told" (
+test "however a game ends, each lap is saved if it can be, or else the player is told" (
   rounds: Rounds,
+  can_save_at_end: Bool,
   wait: Wait,
   exit: Exit,
 ) with scenarios {
@@ -302,22 +303,59 @@ test "however a game ends, each lap is saved or the player is told" (
     io.make_folders("shelf")
     game = open_game("shelf/book")
     game.resize(4, 4)
-    var scores = List<Int>(), is_lost = false
+    var scores = List<Int>(), has_failed = false
     for index, round in rounds {
       points = play_round(game, round, index == 0) else continue
       scores.push(points)
-      is_lost = not round.can_save
+      has_failed = not round.can_save
     }
 
-    allow_saves(not is_lost)
+    allow_saves(can_save_at_end)
     pause(wait)
     usual = end_game(game, exit)
     status = game.wait_for_exit(5s)
-    if is_lost {
+    if has_failed and not can_save_at_end {
       expect reports_lost_lap(game, "shelf/book") and status == if exit is :q { 1 } else { usual }
     } else {
       expect last_words(game).is_empty() and status == usual
       expect book_file.load("shelf/book").best(:ada, :rehearsal) == scores.min()
+      expect io.exists("shelf/book") != scores.is_empty()
+    }
+  })
+}
+
+// Takes a turn with the book, as another game's save would, and keeps it for this long.
+fn hold_book(ms: Int) {
+  io.update("book", _ => {
+    pause(ms)
+    copy `{"best_laps":[[["dov","rehearsal"],7]]}`.bytes
+  })
+}
+
+// The lap's own save gives up after 3 s, and the game is ended as that begins.
+test "the last try waits 3 s for another game, however the game was ended" with scenarios {
+  (exit, held_for) = (each(Exit.all), each(5800, 6200))
+  on_one_machine(() => {
+    game = open_game()
+    game.resize(4, 4)
+    perform(game, jumps()[..8])
+    pause(365)
+    (usual, _) = tasks.all(
+      () => {
+        pause(10)
+        game.type_text(" ")
+        pause(1)
+        end_game(game, exit)
+      },
+      () => hold_book(held_for),
+    )
+
+    status = game.wait_for_exit(5s)
+    if held_for < 6000 {
+      expect last_words(game).is_empty() and status == usual
+      expect read_file("book") == `{"best_laps":[[["dov","rehearsal"],7],[["ada","rehearsal"],0]]}`
+    } else {
+      expect reports_lost_lap(game, "book") and status == if exit is :q { 1 } else { usual }
     }
   })
 }
