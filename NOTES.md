@@ -59,11 +59,14 @@ These hold at every level, and with any delay.
   couldn't be saved.
 - The screen waits for a save. A save fails if another game holds the book for 3 s, if the book's
   folder is missing, if the file is no longer a book, or if there's neither a HOME nor `--book`.
+- The last try to save can wait its 3 s too, even after a signal. A lap that's only counted on
+  quitting gets just that try.
 - An empty file isn't a book, and nor is one of over 1 MiB. If a lap is deleted from the book by
   hand, the levels above it are locked again, and keep their scores.
 - While the terminal is behind, frames are skipped, and the partner's claps in that time ring as one.
 - Quitting waits for the terminal to take the last output. If it never does, q and Ctrl-C wait
-  forever, and SIGTERM takes about 12 s.
+  forever, and SIGTERM takes about 15 s. The last try to save comes before that wait, but the line
+  about an unsaved lap comes after it, so such a terminal never gets one.
 - Alt and a key is read as Esc and then that key, so it stops a piece.
 - With a delay, a clap that would count as before the piece began is ignored.
 - With a delay, the partner's clap is counted that long after its bell, since a clap of the player's

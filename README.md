@@ -50,9 +50,9 @@ Your best score for each of the 18 pieces is kept in `~/.gain-one-clap.json`, or
 several games can share one book. If a save fails, the results say so, and the lap counts until you
 quit. If the file isn't a book, the game names it, leaves it alone and exits with 1.
 
-If the game ends with a lap that wasn't saved, it says so in one line on standard error, once the
-screen has closed, and names the book. After q, it then exits with 1. Ctrl-C and signals keep their
-usual status.
+If the latest save failed, the game tries once more as it ends. If that fails too, it says so in one
+line on standard error, once the screen has closed, and names the book. After q, it then exits
+with 1. Ctrl-C and signals keep their usual status.
 
 ## Over a slow link
 Over a remote link, the ring and the bell reach you late, and your key takes time to get back.

@@ -7,7 +7,7 @@ import ./book { Book }
 const max_bytes = 1 << 20
 
 // How long a save waits for another game's. The screen waits with it.
-const patience = 3s
+pub const patience = 3s
 
 // A missing file is an empty book.
 fn parse(contents: [u8]?) -> Book {

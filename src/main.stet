@@ -5,6 +5,7 @@ import cli
 import io
 import screen_io { ScreenIo }
 import settings
+import tasks
 import terminal
 import extra/term_ui as ui
 import ./app { App }
@@ -22,8 +23,9 @@ data Options {
 
 Options is cli.Cli { book as "--book PATH", delay as "--delay MS" }
 
-// How long the program has to finish after a signal such as SIGTERM.
-const time_to_stop = 5s
+// How long the program has to finish after a signal such as SIGTERM. That may have to cover a
+// save that's under way, and then the last try.
+const time_to_stop = book_file.patience * 2 + 2s
 
 // The terminal's bell is the sound of the partner's clap.
 const bell = "\x07"
@@ -36,7 +38,10 @@ fn book_path(options: Options) -> Path? {
 // A signal that arrives meanwhile waits for this.
 fn save_lap(edit app: App, path: Path?) {
   file = path else return app.note_saved(none)
-  found = as_cleanup(() => book_file.save(file, app.book)) catch _ { return app.note_saved(none) }
+  found = tasks.uncanceled(forever, () => book_file.save(file, app.book)) catch _ {
+    return app.note_saved(none)
+  }
+
   app.note_saved(found)
 }
 
@@ -59,7 +64,9 @@ fn run_view(edit app: App, path: Path?) -> ui.Ending {
 
   // With a delay, the partner's clap that completes a lap may have sounded, and not been counted.
   if app.stage is :playing(_, piece) { app.finish(piece.now) }
-  if app.needs_saving() { save_lap(edit app, path) }
+
+  // This is the last try. It comes before the screen closes, which waits for a stalled terminal.
+  if app.has_unsaved_lap() { save_lap(edit app, path) }
   ending
 }
 

@@ -268,6 +268,22 @@ test "a lap that can't be saved says so, and counts until the game ends"
   expect Stdout.screen_at(11_000).contains("Concert")
 }
 
+test "the last try to save doesn't wait for a stalled terminal"
+    with Stdout = SlowTerminal { stall: (8000, 20_000) } {
+  run_as_written()
+  Fs.free_bytes = 0
+  perform_at(1000, "\r", jumps())
+  press_at(10_000, "q")
+  (status, was_saved) = tasks.all(main, () => {
+    _ = tasks.sleep(9s)
+    Fs.free_bytes = 1000
+    _ = tasks.sleep(2s)
+    Fs.files.has(home_book)
+  })
+
+  expect status == 0 and was_saved and Log.lines.is_empty()
+}
+
 test "a lap that the partner's clap completes is saved then, even if the terminal is stalled"
     with Stdout = SlowTerminal {} {
   run_as_written()
