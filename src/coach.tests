@@ -50,6 +50,30 @@ test "a dropped clap is pointed out when it leaves the marker in the yellow stre
   expect finishing.course.gaps.last() == 0 and advise(finishing) == :add_one
 }
 
+// The latest gap, and the advice for it.
+fn told_at(claps: [Int]) -> (Int?, Advice) {
+  piece = after_claps(claps)
+  (piece.course.gaps.last(), advise(piece))
+}
+
+const four: List<Int> = [750, 1500, 2250, 3000]
+const drifting: List<Int> = four + [3750, 4550, 5350, 6150, 6950, 7750]
+
+// A clap is dropped and made up, and then the opening hold is passed.
+const made_up: List<Int> = [750, 2250, 2625, 3000, 3750, 4500, 5250, 6000]
+
+test told_at {
+  drifting                                   => (-301, :catch_up)
+  drifting + [8550, 9350, 10_150]            => (-501, :catch_up)
+  four + [4050]                              => (-400, :catch_up)
+  four + [4125]                              => (-500, :catch_up)
+  four + [4126]                              => (-501, :add_one)
+  four + [4200]                              => (-600, :add_one)
+  four + [4500]                              => (-1000, :add_one)
+  four + [4500, 5250]                        => (-1000, :add_one)
+  made_up + [6800, 7600, 8400, 9200, 10_000] => (-301, :catch_up)
+}
+
 test "a player who's on course is never told that their count is out" {
   var piece = each(Member.all).piece(0), player = Player.new(each(0..5), 20.0)
   for _ in 0..300 {
