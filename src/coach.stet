@@ -16,13 +16,25 @@ pub table Advice | message: Str                                     | is_warning
   drop_back      | "You're well ahead. Drift back: clap a little slower." | true
 }
 
+// Whether one clap lowered the gap by over half a beat, since the last hold that was passed, or
+// since the player joined if none has been.
+spec fn dropped_a_clap(course: Course) -> Bool {
+  any i in 1..course.gaps.size {
+    holds.opened_at(course.passed, course.passed.size) <= i
+      and course.gaps[i - 1] - course.gaps[i] > 500
+  }
+}
+
 pub fn advise(piece: Piece) -> Advice {
+  // A player who has only drifted is never told that they've dropped a clap.
+  claim if result is :add_one { dropped_a_clap(piece.course) }
+
   // If the marker looks to be in the yellow stretch, which is at most 0.125 beat to each side, but
   // the gap is whole beats away from it, the player is told which way their count is out.
   claim if piece.course.gaps.last() is some(latest) {
     ahead = latest - (piece.course.current()?.offset else 1000)
     if ahead.abs() > 125 and (ahead + 125).floor_mod(1000) <= 250 {
-      if piece.course.level is :rehearsal {
+      if piece.course.level is :rehearsal and (ahead > 0 or dropped_a_clap(piece.course)) {
         result == if ahead < 0 { Advice.add_one } else { Advice.skip_one }
       } else {
         result == if ahead < 0 { Advice.catch_up } else { Advice.drop_back }
