@@ -28,6 +28,9 @@ These hold at every level, and with any delay.
 12. With no delay, or a delay of 0, every piece goes exactly as it did before there was `--delay`.
 13. If I press Space exactly my delay after each of my partner's claps, my gap stays at 0 and my
     partner keeps its own time.
+14. I'm told that I've dropped a clap only if one clap lowered my gap by over half a beat, since the
+    last hold that I passed, or since I joined if I've passed none. When I'm whole beats out, I'm
+    told which way to go.
 
 ## Other rules that a player would notice
 - The partner claps alone until the player joins in. The player's first clap is paired with the
@@ -38,9 +41,11 @@ These hold at every level, and with any delay.
 - A clap outside the current stretch starts that hold again. A hold that's been passed stays passed,
   and one that's been overshot has to be gone back for.
 - The gap doesn't wrap around. After a dropped or an extra clap, the marker is in the same place,
-  but nothing counts until the clap is made up. In a rehearsal, a player is told that they've dropped
-  one when they're over half a beat behind the last hold, or over three quarters short of the next
-  stretch. In a concert or an encore they're told to drift faster, even before the opening hold.
+  but nothing counts until the clap is made up.
+- A player is well behind when they're over half a beat behind the last hold, or over three quarters
+  short of the next holding point or the finish. In a rehearsal they're then told that they've dropped
+  a clap if rule 14 allows it, even one that they've since made up. Otherwise, and in a concert or an
+  encore even before the opening hold, they're told to drift forward.
 - A piece is lost when the player is three claps behind or four ahead. There's no time limit.
 - A piece stays on the screen for 1.5 s after it ends. Esc before the first clap goes back to the
   welcome, with no graph, and offers the same partner and level.

@@ -28,6 +28,10 @@ Each partner has three levels, and lapping one opens the next.
 | Concert | Every hold takes eight claps. Once the opening hold is passed, a lurch loses the piece. |
 | Encore | A concert whose hand disappears once the opening hold is passed. |
 
+If you fall well behind in a rehearsal, you're told that you've dropped a clap only if one clap
+lowered your gap by over half a beat, since the last hold that you passed, or since you joined if
+you've passed none. Otherwise you're told to drift forward.
+
 A lap's score is the mean distance from their holding points of the claps that passed its holds, in
 thousandths of a beat. Lower is better.
 
@@ -113,9 +117,12 @@ Winning and losing
   counts, except a lurch that loses the piece. Which holding points each partner has is only tested.
 - A concert or an encore is lost at your first lurch after the opening hold. Apart from that, a piece
   is lost exactly when you're three claps behind or four ahead.
+- You're told that you've dropped a clap only if one clap lowered your gap by over half a beat, since
+  the last hold that you passed, or since you joined if you've passed none.
 - If your latest clap is in the yellow stretch but a whole number of beats out, you're advised which
-  way to make it up: in a rehearsal by adding a clap or leaving one out, and otherwise by drifting. A
-  concert or an encore never advises you to add a clap or leave one out.
+  way to make it up. In a rehearsal that's by leaving a clap out if you're ahead, or by adding one if
+  you've dropped one, and otherwise it's by drifting. A concert or an encore never advises you to add
+  a clap or leave one out.
 - If you stop a piece that you've joined, its results count every clap that either of you had made.
 - After a piece that you've joined, the partner on offer has a different pull, and a different reach
   or way of answering. A clap doesn't dismiss the results, though what each key does is only tested.

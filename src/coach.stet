@@ -57,7 +57,7 @@ pub fn advise(piece: Piece) -> Advice {
   came_from = if course.passed.is_empty() { 0 } else { course.holds[course.passed.size - 1].offset }
   must_drift = course.level.forbids_lurches
   if gap < came_from - whole_beat / 2 or gap < target - whole_beat * 3 / 4 {
-    return if must_drift { :catch_up } else { :add_one }
+    return if must_drift or not has_dropped(course) { :catch_up } else { :add_one }
   }
 
   if gap > target + whole_beat / 2 {
@@ -70,6 +70,15 @@ pub fn advise(piece: Piece) -> Advice {
   is_chased = 0 < gap < whole_beat / 2 and piece.claps[piece.claps.size - 1].has_tugged
   if is_chased { return :break_free }
   if course.is_complete() { :finish } else { :gain }
+}
+
+fn has_dropped(course: Course) -> Bool {
+  since = course.passed.last() else 1
+  for index in since..course.gaps.size {
+    if course.gaps[index] < course.gaps[index - 1] - whole_beat / 2 { return true }
+  }
+
+  false
 }
 
 pub fn count_lurches(course: Course) -> Size {
