@@ -288,6 +288,38 @@ test "a small screen still ends with a graph" {
   expect seat.screen().contains("1.00 ┤") and seat.screen().contains("Pulls up to 25 ms")
 }
 
+// The graph's rows from the top, each as its label and whether the player's line starts on it.
+fn Seat.graph_rows(edit self) -> List<(Text, Bool)> {
+  var rows = List<(Text, Bool)>()
+  for runs in @frame().runs() {
+    line = runs.map(run => run.text).join("")
+    (label, some(plot)) = line.replace("      │", "┤").cut_text("┤") else continue
+    is_line = runs.any(
+      run => run.style != inks.faint and run.style != inks.plain and plot.starts_with(run.text)
+    )
+    rows.push((Text(label.trim()), is_line))
+  }
+
+  rows
+}
+
+test "claps in unison are drawn on the row labelled 0.00, even after a stumble" {
+  var seat = Seat.new()
+  seat.perform(left + "\r", [600, 1200, 1800, 2400, 3900])
+  seat.wait(100)
+  seat.press(escape)
+  rows = seat.graph_rows()
+  expect rows.filter(row => row.1) == [("0.00", true)] and rows[0].0 == "1.00"
+}
+
+test "a graph of one row is labelled 0.00" {
+  var seat = Seat.new((40, 16), lapped_at(Level.all))
+  seat.perform("\r", [750, 1500, 2250, 3000])
+  seat.wait(100)
+  seat.press(escape)
+  expect seat.graph_rows() == [("0.00", true)]
+}
+
 type Columns = Int where 40 <= it <= 120
 type Rows = Int where 12 <= it <= 30
 
