@@ -61,3 +61,35 @@ test "a lurch that loses a piece is marked where it landed" {
   expect line.ends_with("✗") and line.char_count() == 27 and frame.text().count("✗") == 1
   expect not graph_of(opening + [at], (27, 7), :rehearsal).text().contains("✗")
 }
+
+type Pause = Int where 0 <= it <= 2500
+type Pauses = List<Pause> where it.size <= 6
+type Rows = Int where 3 <= it <= 24
+
+test "of the labels on a row, 0.00 wins, then 1.00, and then the lowest holding point" (
+  member: Member,
+  pauses: Pauses,
+  rows: Rows,
+) {
+  var piece = member.piece(0), frame = Frame.new((80, rows))
+  for at in [0, Int(member.period)] { piece.clap(at) }
+  for pause in pauses { piece.clap(piece.now + pause) }
+  draw(edit frame, piece)
+  lines = frame.text().lines().map(line => Text(line))
+
+  // The line starts with two claps in unison, so its first cell shows where a gap of 0 is drawn.
+  start = frame.runs().find_where(
+    runs => runs.size > 1
+      and runs[1].style != inks.faint
+      and runs[0].text.char_count() == axis_columns
+  )
+  expect start is some(row) and lines[row].starts_with(" 0.00 ┤")
+
+  (span, canvas) = (Span.of(piece), Dots.new(1, rows - 2))
+  ranked = [0, 1000] + member.holds().map(hold => Int(hold.offset)).sorted()
+  for row in 0..rows - 2 {
+    winner = ranked.first_where(gap => span.y(canvas, gap) / per_row == row)
+    label = if winner is some(gap) { " {words.beats(gap)} ┤" } else { "      │" }
+    expect lines[row].starts_with(label)
+  }
+}
