@@ -31,6 +31,7 @@ These hold at every level, and with any delay.
 14. I'm told that I've dropped a clap only if one clap lowered my gap by over half a beat, since the
     last hold that I passed, or since I joined if I've passed none. When I'm whole beats out, I'm
     told which way to go.
+15. Every graph has 0.00 on the row where a gap of 0 is drawn.
 
 ## Other rules that a player would notice
 - The partner claps alone until the player joins in. The player's first clap is paired with the

@@ -20,6 +20,9 @@ the ring once in each of their beats, and your clap lands wherever the hand is.
 You then get a graph of your drift, and the next of six partners. One leans a little, one is eager,
 one only chases, one only drags, one answers a beat late, and one answers twice.
 
+A row of the graph covers a range of gaps, and its label is just one of them. Where several labels
+fall on one row, it shows 0.00, or else 1.00, or else the lowest holding point.
+
 Each partner has three levels, and lapping one opens the next.
 
 | Level | What it asks |

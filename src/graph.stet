@@ -56,7 +56,10 @@ pub fn draw(edit frame: Frame, piece: Piece) {
   span = Span.of(piece)
 
   draw_axes(edit frame, piece.length())
-  for level in piece.course.holds.map(hold => Int(hold.offset)) + [whole_beat] {
+
+  // Of the labels that fall on one row, the earliest in this list is drawn last, and so is seen.
+  levels = [0, whole_beat] + piece.course.holds.map(hold => Int(hold.offset))
+  for level in levels.reversed() {
     y = span.y(canvas, level)
     for x in 0..canvas.width by 4 { guides.set((x, y), inks.faint) }
     frame.put(0, y / per_row, "{words.beats(level).pad_start(axis_columns - 2)} ┤", inks.faint)

@@ -348,7 +348,7 @@ test "the results have the graph and the next card, from 40 by 16 or 80 by 12 up
   size = (Int(columns), max(rows, if columns < 80 { 16 } else { 12 }))
   var seat = Seat { app, session: ui.Session.new(size) }
   screen = seat.screen()
-  expect screen.contains(words.verdict(ending, member)) and screen.contains("1.00 ┤")
+  expect screen.contains(words.verdict(ending, member)) and screen.contains("0.00 ┤")
 
   (_, _, pull, reach) = cards[Int(member.next())]
   unwrapped = screen.replace("│", " ").words().list().join(" ")
@@ -394,7 +394,7 @@ test "the graph appears wherever it used to, and otherwise the screen asks for r
   for rows in 5..if columns < 30 { 48 } else { 20 } {
     seat.session.resize((columns, rows))
     screen = seat.screen()
-    has_graph = screen.contains("1.00 ┤")
+    has_graph = screen.contains("0.00 ┤")
     expect has_graph or not had_graph((columns, rows), headline, :ada)
     expect asks_for_room(screen) != has_graph
   }
