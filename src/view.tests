@@ -273,6 +273,33 @@ test "a narrow screen has no sidebar, but still shows the hold" {
   expect seat.screen().contains("● ○ ○ ○") and not seat.screen().contains("Claps:")
 }
 
+// The column and row of each marker on the screen. Its ink tells it from the dots of a tally.
+fn Seat.markers(edit self) -> List<(Int, Int)> {
+  var found = List<(Int, Int)>()
+  for row, runs in @frame().runs() {
+    var column = 0
+    for run in runs {
+      is_lit = run.style == tui.Style { ..inks.player, reverse: true }
+      for glyph in run.text.chars {
+        if is_lit and glyph == '●' { found.push((column, row)) }
+        column += 1
+      }
+    }
+  }
+
+  found
+}
+
+test "the marker shows in Fitz's first stretch, where a small ring has the names" {
+  (size, place) =
+    each(((80, 12), (17, 4)), ((80, 13), (16, 4)), ((40, 16), (10, 5)), ((80, 24), (7, 8)))
+
+  var seat = Seat.new(size)
+  seat.perform(left + "\r", [600, 1200, 1800, 2400, 2850])
+  expect seat.piece().course.gaps.last() == 197 and seat.screen().contains("Hold it there.")
+  expect seat.markers() == [place]
+}
+
 test "a small screen cuts the instructions short, and not the partner's pull" {
   var seat = Seat.new((50, 16))
   expect seat.screen().contains("Pulls up to 12 ms")
