@@ -350,6 +350,37 @@ test "a graph of one row is labelled 0.00" {
 type Columns = Int where 40 <= it <= 120
 type Rows = Int where 12 <= it <= 30
 
+// Checks the screen of a player who joined in unison, and clapped again after this pause.
+fn expect_marker(size: (Int, Int), member: Member, level: Level, delay: Delay, pause: Int) {
+  var app = App.new(lapped_at(Level.all), delay)
+  app.start(member, level, 0)
+  for at in late([0, pause], delay) { app.clap(at) }
+  var seat = Seat { app, session: ui.Session.new(size) }
+  expect seat.markers().size == 1
+
+  // The marker mustn't hide anything either. A gap without its sign would read as another.
+  (screen, course) = (seat.screen(), seat.piece().course)
+  expect screen.contains("{words.beats(course.gaps[course.gaps.size - 1])} beat")
+  expect screen.contains(" You ") and screen.contains(words.tally(course, 0))
+}
+
+test "the marker shows, from 40 by 16 or 80 by 12 up" (
+  member: Member,
+  level: Level,
+  delay: Delay,
+  pause: Pause,
+  columns: Columns,
+  rows: Rows,
+) {
+  size = (Int(columns), max(rows, if columns < 80 { 16 } else { 12 }))
+  expect_marker(size, member, level, delay, pause)
+}
+
+test "the marker shows all the way around the smallest rings, ahead or behind" {
+  size = each((80, 12), (80, 13), (80, 14), (40, 16))
+  for pause in 0..1200 by 10 { expect_marker(size, :fitz, :concert, 0, pause) }
+}
+
 test "the results have the graph and the next card, from 40 by 16 or 80 by 12 up" (
   member: Member,
   drawn_level: Level,
