@@ -32,6 +32,8 @@ These hold at every level, and with any delay.
     last hold that I passed, or since I joined if I've passed none. When I'm whole beats out, I'm
     told which way to go.
 15. Every graph has 0.00 on the row where a gap of 0 is drawn.
+16. Once I've joined, my marker shows at every gap, with every partner, on any screen of at least 40
+    by 16 or 80 by 12.
 
 ## Other rules that a player would notice
 - The partner claps alone until the player joins in. The player's first clap is paired with the
@@ -39,6 +41,7 @@ These hold at every level, and with any delay.
 - A partner that heeds a clap moves half way toward it, as far as its pull allows.
 - A clap's gap is measured in the partner's beat as that clap leaves it. The hand shows where a clap
   would land, so it skips a little at the edge of the pink arc.
+- On a small ring, the names, the gap and the tally in the middle step aside for the marker.
 - A clap outside the current stretch starts that hold again. A hold that's been passed stays passed,
   and one that's been overshot has to be gone back for.
 - The gap doesn't wrap around. After a dropped or an extra clap, the marker is in the same place,

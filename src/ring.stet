@@ -38,12 +38,14 @@ fn Circle.band(self, edit canvas: Dots, middle: Int, margin: Int, style: Style) 
   }
 }
 
-fn Circle.mark(self, edit frame: Frame, gap: Int, text: Str, style: Style) {
+// The column and row.
+fn Circle.cell(self, gap: Int) -> (Int, Int) {
   (x, y) = @point(gap)
-  put_centered(edit frame, x.floor_div(per_column), y.floor_div(per_row), text, style)
+  (x.floor_div(per_column), y.floor_div(per_row))
 }
 
-fn put_centered(edit frame: Frame, column: Int, row: Int, text: Str, style: Style) {
+fn Circle.mark(self, edit frame: Frame, gap: Int, text: Str, style: Style) {
+  (column, row) = @cell(gap)
   frame.put(column - text.char_count() / 2, row, text, style)
 }
 
@@ -70,7 +72,7 @@ pub fn draw(edit frame: Frame, piece: Piece, name: Str) {
   label_holds(edit frame, ring, piece)
   ring.wider(rim - 1).mark(edit frame, 0, "▼", inks.partner)
   if gap is some(gained) { ring.mark(edit frame, gained, " ● ", lit(inks.player)) }
-  draw_center(edit frame, piece, name)
+  draw_center(edit frame, piece, name, gap.map(gained => ring.cell(gained)))
 }
 
 // The hand has dots of its own, so that it doesn't recolor those that it passes.
@@ -110,25 +112,31 @@ fn label_holds(edit frame: Frame, ring: Circle, piece: Piece) {
   }
 }
 
-fn draw_center(edit frame: Frame, piece: Piece, name: Str) {
-  (column, row) = (frame.columns / 2, frame.rows / 2)
+fn draw_center(edit frame: Frame, piece: Piece, name: Str, marker: (Int, Int)?) {
   player_style = flashing(inks.player, piece.claps.last()?.at, piece.now - piece.delay)
   partner_style = flashing(inks.partner, piece.sounding().last, piece.now)
-  put_centered(edit frame, column - 4, row - 1, "  You ", player_style)
-  put_centered(edit frame, column + 4, row - 1, " {name.pad_end(5)}", partner_style)
+  put_inside(edit frame, (-4, -1), "  You ", player_style, marker)
+  put_inside(edit frame, (4, -1), " {name.pad_end(5)}", partner_style, marker)
   if piece.course.gaps.last() is some(gap) {
-    put_centered(edit frame, column, row + 1, "{words.beats(gap)} beat", inks.strong)
+    put_inside(edit frame, (0, 1), "{words.beats(gap)} beat", inks.strong, marker)
   }
 
   if not piece.course.is_complete() {
-    put_centered(
-      edit frame,
-      column,
-      row + 2,
-      words.tally(piece.course, piece.course.passed.size),
-      inks.goal,
-    )
+    tally = words.tally(piece.course, piece.course.passed.size)
+    put_inside(edit frame, (0, 2), tally, inks.goal, marker)
   }
+}
+
+// Centers the text at this offset from the middle. On a small ring it could reach the marker's
+// three cells, so it steps aside for them.
+fn put_inside(edit frame: Frame, offset: (Int, Int), text: Str, style: Style, marker: (Int, Int)?) {
+  (middle, row, width) = (frame.columns / 2, frame.rows / 2 + offset.1, text.char_count())
+  var start = middle + offset.0 - width / 2
+  if marker is some((column, marker_row)) and marker_row == row {
+    start = if column < middle { max(start, column + 2) } else { min(start, column - 1 - width) }
+  }
+
+  frame.put(start, row, text, style)
 }
 
 fn flashing(style: Style, clapped_at: Int?, now: Int) -> Style {

@@ -361,7 +361,8 @@ fn expect_marker(size: (Int, Int), member: Member, level: Level, delay: Delay, p
   // The marker mustn't hide anything either. A gap without its sign would read as another.
   (screen, course) = (seat.screen(), seat.piece().course)
   expect screen.contains("{words.beats(course.gaps[course.gaps.size - 1])} beat")
-  expect screen.contains(" You ") and screen.contains(words.tally(course, 0))
+  expect screen.contains(words.tally(course, 0))
+  expect screen.lines().any(line => line.contains(" You ") and line.contains(" {member.title}"))
 }
 
 test "the marker shows, from 40 by 16 or 80 by 12 up" (
