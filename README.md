@@ -137,6 +137,8 @@ Levels, scores and the book
   with halves going up.
 - From the moment of a lap until you quit, the game's book has its score or a better one. No best in
   it is lost or made worse, and it gains only your laps and those that a save finds in the file.
+- A lap that changes the game's book counts as unsaved until the game hears of a save that
+  worked, whatever you play meanwhile. Saving it, and telling you if that fails, are only tested.
 - The text that a save prepares reads back as a book. For each piece it has the better of the file's
   entry and the game's, and nothing else. Reading and writing the file are only tested.
 
@@ -146,8 +148,9 @@ Levels, scores and the book
   can lap all 18 pieces.
 - That the ring's stretches, hand, marker and pink arc are where the rules put them. The edges of
   the finishing stretch can be a few milliseconds out.
-- That every ending leads to a graph, and what that shows. The pause before it, the rest of the
-  advice, the stars and the bell.
+- That the marker shows at every gap, on screens from 40 by 16 or 80 by 12 up.
+- That every ending leads to a graph, what that shows, and its labels. The pause before it, the
+  rest of the advice, the stars and the bell.
 - The timing of keys, and that a slow or stalled terminal doesn't change it. That's tested to the
   millisecond on a simulated terminal, and coarsely on a real one.
 - That `--delay` is read, checked and shown, that the bell and the hand keep their timing with it, and
@@ -157,6 +160,8 @@ Levels, scores and the book
 - That a lap is saved before the game can quit, that games which save at once keep each other's
   bests, and that a crash, a power cut or a full disk leaves the old book or the new. Those are
   tested on a simulated disk, as is leaving alone a file that isn't a book.
+- That a failed save is tried again as the game ends, and that a lap which is still unsaved is
+  reported, after q, Ctrl-C or a signal.
 - That small screens keep the graph, or else ask for a larger window.
 - That Ctrl-Z pauses a piece, on a simulated terminal.
 
