@@ -310,6 +310,8 @@ test "however a game ends, each lap is saved if it can be, or else the player is
       has_failed = not round.can_save
     }
 
+    // A save that's meant to work has to finish before the disk is broken.
+    if not has_failed and not can_save_at_end { pause(100) }
     allow_saves(can_save_at_end)
     pause(wait)
     usual = end_game(game, exit)
