@@ -1,7 +1,10 @@
 # Notes
 
 ## Open questions about the spec
-None.
+- **How should an unsaved lap be reported if the screen never closes?** Rule 11 says that I'm told,
+  but the line comes after the screen has closed. If the terminal has stopped taking output for good
+  and a signal ends the game, the last try to save is made, but no line is printed, even if standard
+  error is a file.
 
 ## Rules that must always hold
 These hold at every level, and with any delay.
@@ -74,8 +77,7 @@ These hold at every level, and with any delay.
   hand, the levels above it are locked again, and keep their scores.
 - While the terminal is behind, frames are skipped, and the partner's claps in that time ring as one.
 - Quitting waits for the terminal to take the last output. If it never does, q and Ctrl-C wait
-  forever, and SIGTERM takes about 15 s. The last try to save comes before that wait, but the line
-  about an unsaved lap comes after it, so such a terminal never gets one.
+  forever, and SIGTERM takes about 15 s. The last try to save comes before that wait.
 - Alt and a key is read as Esc and then that key, so it stops a piece.
 - With a delay, a clap that would count as before the piece began is ignored.
 - With a delay, the partner's clap is counted that long after its bell, since a clap of the player's
