@@ -36,7 +36,8 @@ lowered your gap by over half a beat, since the last hold that you passed, or si
 you've passed none. Otherwise you're told to drift forward.
 
 A lap's score is the mean distance from their holding points of the claps that passed its holds, in
-thousandths of a beat. Lower is better.
+thousandths of a beat. Lower is better. A lap earns three stars with no lurches, two with one or two,
+and otherwise one. There's no time limit.
 
 | Key | What it does |
 |-|-|
@@ -76,7 +77,7 @@ Your partner can't answer a clap before its key arrives. If an early clap is too
 beat, it hurries the next.
 
 ## On a slow terminal
-A terminal that's slow to take output, or stops taking it, doesn't change when your claps count. Two
+A terminal that's slow to take output, or stops taking it, doesn't change when your claps count. Three
 limits remain.
 - A piece writes about 35 KB a second at 80 by 24, and more on a larger screen. A terminal that takes
   less skips frames, and shows the ring and rings the bell late, by whatever it has buffered. Your
@@ -84,6 +85,9 @@ limits remain.
 - A clap is timed when the program reads it. That can be a few milliseconds late, while a frame is
   worked out. A busy machine, or a link that holds up your keys, makes it later still. `--delay`
   allows for the steady part of that.
+- Quitting waits for the terminal to take the last output. If it never does, q and Ctrl-C wait
+  forever, and SIGTERM takes about 15 s. The last try to save comes before that wait. But the screen
+  never closes, so no line is printed about a lap that wasn't saved.
 
 ## What's proved
 These hold at every level and with any delay, for any claps at any times. The proofs cover the rules,
