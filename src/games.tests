@@ -89,6 +89,44 @@ test "a file that isn't a book is named in one line, and left as it is" with sce
   })
 }
 
+test "a level whose rehearsal is missing from the book keeps its score, and opens again"
+    with scenarios {
+  on_one_machine(() => {
+    write_file("book", `{"best_laps":[[["ada","concert"],7]]}`)
+    game = open_game()
+    welcome = press(game, "")
+    expect welcome.contains("play with Ada") and welcome.contains("Rehearsal")
+    expect press(game, "\x1b[A") == welcome
+    before = press(game, "b")
+    expect before.contains("Ada open 7 locked") and before.contains("1 of 18")
+
+    perform(game, jumps(), "b\r")
+    expect press(game, "").contains("You lapped Ada!")
+    offer = press(game, "\x1b[D")
+    expect offer.contains("play with Ada") and offer.contains("Encore")
+    after = press(game, "b")
+    expect after.contains("Ada 0 7 open") and after.contains("2 of 18")
+    quit(game)
+  })
+}
+
+test "a book of 1 MiB opens, and a larger one is named in one line and left as it is"
+    with scenarios {
+  on_one_machine(() => {
+    largest = `{"best_laps":[[["ada","rehearsal"],9]]}`.pad_end(1_048_576)
+    write_file("padded", largest)
+    game = open_game("padded")
+    welcome = press(game, "")
+    expect welcome.contains("play with Bram") and welcome.contains("Rehearsal")
+    quit(game)
+
+    write_file("padded", largest + " ")
+    outcome = run_command("--book padded")
+    expect outcome.exit_code == 1 and read_file("padded") == largest + " "
+    expect outcome.stderr == "gain-one-clap: can't read the book \"padded\": it's too large\n"
+  })
+}
+
 test "a folder isn't a book" with scenarios {
   on_one_machine(() => {
     write_file("shelf/list.txt", "")

@@ -91,6 +91,21 @@ test "it says so if there's no terminal" {
 
 fn press_at(ms: Int, keys: Str) { Stdin.after(Duration.from_ms(ms), keys) }
 
+test "m and q work while the book is shown" with Stdout = SlowTerminal {} {
+  run_as_written()
+  press_at(1000, "bm")
+  press_at(1500, "\x1b")
+  press_at(2000, "\r")
+  press_at(4000, "\x1b")
+  press_at(4500, "b")
+  press_at(5000, "q")
+  expect main() == 0 and Stdout.bell_times().is_empty()
+  expect Stdout.screen_at(1500).contains("Your best laps")
+  expect Stdout.screen_at(1500).contains("m unmute")
+  expect Stdout.screen_at(4000).contains("Claps: you 0")
+  expect Stdout.screen_at(5000).contains("Your best laps")
+}
+
 test "a terminal that stalls doesn't move a clap"
     with Stdout = SlowTerminal { stall: (3350, 4150) } {
   run_as_written()

@@ -273,6 +273,34 @@ test "a narrow screen has no sidebar, but still shows the hold" {
   expect seat.screen().contains("● ○ ○ ○") and not seat.screen().contains("Claps:")
 }
 
+test "the sidebar takes 66 columns" {
+  columns = each(65, 66)
+  var seat = Seat.new((columns, 24))
+  seat.perform("\r", [750])
+  expect seat.screen().contains("● ○ ○ ○")
+  expect seat.screen().contains("Claps: you 1") == (columns == 66)
+}
+
+test "the advice changes just past a quarter beat behind, and just past a whole beat ahead" {
+  (claps, gap, advice): (List<Int>, Int, Str) = each(
+    ([3938], -250, "Gently! Drift, and don't jump."),
+    ([3939], -252, "You're well behind. Drift forward: clap a little faster."),
+    ([3375, 3750], 1000, "Too far. Ease off, back to the yellow stretch."),
+    ([3375, 3749], 1002, "That's a clap too many. Leave one out."),
+  )
+
+  var seat = Seat.new()
+  seat.perform("\r", jumps()[..4] + claps)
+  expect seat.piece().course.gaps.last() == gap and seat.screen().contains(advice)
+}
+
+test "a dropped clap that was made up is still called one, until a hold is passed" {
+  var seat = Seat.new()
+  seat.perform("\r", jumps()[..4] + [4500, 4875, 5250, 6050, 6850, 7650, 8450, 9250])
+  expect seat.piece().course.gaps.last() == -301
+  expect seat.screen().contains("You've dropped a clap. Slip in an extra one.")
+}
+
 // The column and row of each marker on the screen. Its ink tells it from the dots of a tally.
 fn Seat.markers(edit self) -> List<(Int, Int)> {
   var found = List<(Int, Int)>()
@@ -308,6 +336,19 @@ test "a small screen cuts the instructions short, and not the partner's pull" {
 test "the graph has a legend if there's room" {
   var seat = after_a_lap()
   expect seat.screen().contains("Your lead in beats:")
+}
+
+test "shorter results drop the card's border, and then the legend" {
+  (rows, has_border, has_legend) =
+    each((20, true, true), (19, false, true), (16, false, true), (15, false, false))
+
+  var seat = Seat.new((80, rows))
+  seat.perform("\r", [750])
+  seat.press(escape)
+  screen = seat.screen()
+  expect screen.contains("Your next partner") == has_border
+  expect screen.contains("Your lead in beats:") == has_legend
+  expect screen.contains("0.00 ┤") and screen.contains("Bram  Eager to agree")
 }
 
 test "a small screen still ends with a graph" {
