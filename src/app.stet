@@ -132,6 +132,15 @@ pub fn App.take_sound(edit self) -> Bool {
   not @is_muted
 }
 
+// Every change to the piece that's being played comes through here, since any of them can complete
+// a lap.
+inline fn App.change_piece(edit self, change: fn(edit Piece)) {
+  if edit @stage is :playing(member, piece) {
+    change(edit piece)
+    if @lap is none { @lap = enter_lap(edit @book, edit @saving, member, piece) }
+  }
+}
+
 // Scores the piece and enters it in the book, if it's a lap.
 fn enter_lap(edit laps: Book, edit saving: Saving, member: Member, piece: Piece) -> Lap? {
   if piece.ending != :lapped { return none }
@@ -141,21 +150,13 @@ fn enter_lap(edit laps: Book, edit saving: Saving, member: Member, piece: Piece)
   lap
 }
 
-pub fn App.advance(edit self, now: Int) {
-  if edit @stage is :playing(member, piece) {
-    piece.advance(now)
-    if @lap is none { @lap = enter_lap(edit @book, edit @saving, member, piece) }
-  }
-}
+pub fn App.advance(edit self, now: Int) { @change_piece((edit piece) => piece.advance(now)) }
 
 pub fn App.clap(edit self, now: Int) {
   // Outside a piece, a clap does nothing, so it can't dismiss the results.
   claim if old @stage is not :playing(_, _) { identical(self, old self) }
 
-  if edit @stage is :playing(member, piece) {
-    piece.clap(now)
-    if @lap is none { @lap = enter_lap(edit @book, edit @saving, member, piece) }
-  }
+  @change_piece((edit piece) => piece.clap(now))
 }
 
 pub fn App.needs_saving(self) -> Bool { @saving is :due }
@@ -196,11 +197,12 @@ pub fn App.finish(edit self, now: Int) {
       }
   }
 
-  @advance(now)
-  :playing(member, played) = @stage else return
-  var piece = copy played
-  piece.stop()
-  if @lap is none { @lap = enter_lap(edit @book, edit @saving, member, piece) }
+  @change_piece((edit piece) => {
+    piece.advance(now)
+    piece.stop()
+  })
+
+  :playing(member, piece) = @stage else return
   if piece.has_begun() {
     @stage = :reviewing(member, piece)
     @offer(member.next())
