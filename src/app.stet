@@ -9,7 +9,11 @@ import ./score { Score }
 
 pub type Stage = welcome | playing(Member, Piece) | reviewing(Member, Piece)
 
-pub type Saving = due | saved | failed
+// Whether the book's file has the laps so far. A save takes the whole book, so it covers them all.
+pub type Saving =
+  | saved   // It has every lap.
+  | due     // There's a new lap, and no save has been tried since.
+  | failed  // The latest save failed. The next try is at the next lap, or as the game ends.
 
 // `to_beat` is the best score before this one.
 pub data Lap { score: Score, to_beat: Score? }
@@ -26,7 +30,6 @@ spec fn shows_lap(stage: Stage, member: Member, level: Level, points: Score?) ->
 pub type App {
   pub readonly stage: Stage = :welcome,
   pub readonly book: Book,
-  // A save takes the whole book, so this is about every lap so far.
   pub readonly saving: Saving = :saved,
   // This is none unless the piece on the screen was lapped.
   pub readonly lap: Lap? = none,
@@ -159,23 +162,26 @@ pub fn App.clap(edit self, now: Int) {
   @change_piece((edit piece) => piece.clap(now))
 }
 
-pub fn App.needs_saving(self) -> Bool { @saving is :due }
-
+// A lap is unsaved both before its save is tried and after that has failed.
 pub fn App.has_unsaved_lap(self) -> Bool { @saving is not :saved }
 
-// `found` is what the file held before the save, which may have another game's laps. It's none if
-// the save failed.
-pub fn App.note_saved(edit self, found: Book?) {
-  claim book.comes_from(@book, old @book, found else old @book)
-  claim @has_unsaved_lap() == (found is none)
+pub fn App.note_failed_save(edit self) {
+  claim @has_unsaved_lap() and @book == old @book
 
-  @saving = if found is none { :failed } else { :saved }
-  theirs = found else return
-  @book.merge(theirs)
+  @saving = :failed
+}
+
+// `found` is what the file held before the save, which may have another game's laps.
+pub fn App.note_saved(edit self, found: Book) {
+  claim book.comes_from(@book, old @book, found)
+  claim not @has_unsaved_lap()
+
+  @saving = :saved
+  @book.merge(found)
 
   (:playing(member, piece) | :reviewing(member, piece)) = @stage else return
   edit lap = @lap else return
-  if theirs.best(member, piece.course.level) is some(best) {
+  if found.best(member, piece.course.level) is some(best) {
     lap.to_beat = min(best, lap.to_beat else best)
   }
 }

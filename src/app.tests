@@ -74,5 +74,5 @@ test "Esc doesn't cost a lap whose last clap has sounded, but isn't yet counted"
   for at in almost_a_lap { app.clap(at + 100) }
   expect app.lap is none
   app.finish(7580)
-  expect app.book.best(:ada, :rehearsal) == 0 and app.needs_saving()
+  expect app.book.best(:ada, :rehearsal) == 0 and app.saving is :due
 }

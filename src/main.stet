@@ -36,10 +36,10 @@ fn book_path(options: Options) -> Path? {
 }
 
 // A signal that arrives meanwhile waits for this.
-fn save_lap(edit app: App, path: Path?) {
-  file = path else return app.note_saved(none)
+fn save_book(edit app: App, path: Path?) {
+  file = path else return app.note_failed_save()
   found = tasks.uncanceled(forever, () => book_file.save(file, app.book)) catch _ {
-    return app.note_saved(none)
+    return app.note_failed_save()
   }
 
   app.note_saved(found)
@@ -57,7 +57,7 @@ fn run_view(edit app: App, path: Path?) -> ui.Ending {
         if draft.take_sound() { ScreenIo.write(bell) }
 
         // This comes before the next key is read, so quitting can't overtake it.
-        if draft.needs_saving() { save_lap(edit draft, path) }
+        if draft.saving is :due { save_book(edit draft, path) }
       },
     )
   }
@@ -66,7 +66,7 @@ fn run_view(edit app: App, path: Path?) -> ui.Ending {
   if app.stage is :playing(_, piece) { app.finish(piece.now) }
 
   // This is the last try. It comes before the screen closes, which waits for a stalled terminal.
-  if app.has_unsaved_lap() { save_lap(edit app, path) }
+  if app.has_unsaved_lap() { save_book(edit app, path) }
   ending
 }
 

@@ -489,7 +489,7 @@ test "the graph appears wherever it used to, and otherwise the screen asks for r
   // These results have the most to say.
   var seat = Seat.new(book: lapped_at(Level.all))
   _ = seat.results("\r", smooth_lap)
-  seat.app.note_saved(none)
+  seat.app.note_failed_save()
   headline = seat.screen().lines()[1].trim()
   for rows in 5..if columns < 30 { 48 } else { 20 } {
     seat.session.resize((columns, rows))
@@ -663,7 +663,7 @@ test "a lower score is a new best, and a tie or a higher one has the best to bea
 test "only the results of a lap say that it wasn't saved" {
   var seat = Seat.new()
   _ = seat.results("\r", jumps())
-  seat.app.note_saved(none)
+  seat.app.note_failed_save()
   expect seat.screen().contains("This lap wasn't saved.")
   seat.press("r " + escape)
   expect not seat.screen().contains("wasn't saved") and seat.app.has_unsaved_lap()
@@ -763,7 +763,7 @@ test "at 80 by 24, nothing is cut short and no key is parted from its help" {
   var seat = Seat.new(book: lapped_at(Level.all))
   welcome = seat.screen()
   _ = seat.results("\r", smooth_lap)
-  seat.app.note_saved(none)
+  seat.app.note_failed_save()
   results = seat.screen()
   expect not welcome.contains("…") and welcome.contains("m mute")
   expect not results.contains("…") and results.contains("r Ada again")
