@@ -2,17 +2,15 @@
 //
 // Runs the game on the terminal until the player quits.
 import cli
-import io
 import screen_io { ScreenIo }
 import settings
-import tasks
 import terminal
 import extra/term_ui as ui
 import ./app { App }
-import ./book { Book }
 import ./book_file
 import ./outbox { Backlog }
 import ./partner { Delay }
+import ./saving
 import ./view
 
 // Clap slightly faster than your partner, until you have lapped them by exactly one beat.
@@ -35,19 +33,9 @@ fn book_path(options: Options) -> Path? {
   options.book?.path() else settings.path("HOME/.gain-one-clap.json")
 }
 
-// A signal that arrives meanwhile waits for this.
-fn save_book(edit app: App, path: Path?) {
-  file = path else return app.note_failed_save()
-  found = tasks.uncanceled(forever, () => book_file.save(file, app.book)) catch _ {
-    return app.note_failed_save()
-  }
-
-  app.note_saved(found)
-}
-
 // Runs the view until it ends. Its output is deferred, so that a slow terminal never delays a key.
 fn run_view(edit app: App, path: Path?) -> ui.Ending {
-  ending = with ScreenIo = outbox.Deferred {} {
+  with ScreenIo = outbox.Deferred {} {
     ui.run(
       edit app,
       // A clap just after Esc mustn't be read as Alt-Space.
@@ -57,24 +45,31 @@ fn run_view(edit app: App, path: Path?) -> ui.Ending {
         if draft.take_sound() { ScreenIo.write(bell) }
 
         // This comes before the next key is read, so quitting can't overtake it.
-        if draft.saving is :due { save_book(edit draft, path) }
+        saving.save_if_due(edit draft, path)
       },
     )
   }
+}
 
+// Settles the piece and the book, once the view has ended.
+fn wind_up(edit app: App, path: Path?) {
   // With a delay, the partner's clap that completes a lap may have sounded, and not been counted.
   if app.stage is :playing(_, piece) { app.finish(piece.now) }
 
-  // This is the last try. It comes before the screen closes, which waits for a stalled terminal.
-  if app.has_unsaved_lap() { save_book(edit app, path) }
-  ending
+  saving.save_if_unsaved(edit app, path)
 }
 
-// Takes over the terminal, runs the view until it ends, and then puts the terminal back.
+// Takes over the terminal, runs the game until it ends, and then puts the terminal back.
 fn run_on_screen(edit app: App, path: Path?) -> ui.Ending {
   (ending, received) = terminal.full_screen(time_to_stop, screen => {
     with ScreenIo = screen.io(), Backlog = outbox.Unsent.new() {
-      outbox.send_during(() => run_view(edit app, path))
+      outbox.send_during(() => {
+        how_it_ended = run_view(edit app, path)
+
+        // This comes before the screen closes, which waits for a stalled terminal.
+        wind_up(edit app, path)
+        how_it_ended
+      })
     }
   })
 
@@ -83,41 +78,25 @@ fn run_on_screen(edit app: App, path: Path?) -> ui.Ending {
   ending
 }
 
-// Returns the status for the way that the game ended.
-fn play(edit app: App, path: Path?) -> u8 {
-  ending = run_on_screen(edit app, path) catch e {
-    return io.report(1, "gain-one-clap: can't use the terminal: {e}")
-  }
-
-  match ending {
-    :quit => 0
-    :interrupted => 130  // as a shell reports Ctrl-C
-  }
-}
-
-fn report_unsaved(status: u8, path: Path?) -> u8 {
-  if path is some(file) {
-    io.report(status, "gain-one-clap: a lap wasn't saved in {file.display()}")
-  } else {
-    io.report(status, "gain-one-clap: a lap wasn't saved, since there's no HOME and no --book")
-  }
+// The ending is none if the terminal couldn't be used.
+table exit_status(ending: ui.Ending?, has_unsaved_lap: Bool) -> u8 {
+  some(:quit)        | false => 0
+  some(:quit)        | true  => 1
+  some(:interrupted) | _     => 130  // as a shell reports Ctrl-C
+  none               | _     => 1
 }
 
 pub fn main() -> u8 {
   options = cli.read<Options>("gain-one-clap") catch e { return cli.report(e) }
   path = book_path(options)
-  var laps = Book.new()
-  if path is some(file) {
-    laps = book_file.load(file) catch e {
-      return match e {
-        io.Error(problem) => io.report(1, "gain-one-clap: can't read the book {problem}")
-        else => io.report(1, "gain-one-clap: {file.display()} isn't a book of laps")
-      }
-    }
-  }
+  laps = saving.load_or_report(path) else return 1
 
   var app = App.new(laps, options.delay)
-  status = play(edit app, path)
-  if not app.has_unsaved_lap() { return status }
-  report_unsaved(if status == 0 { 1 } else { status }, path)
+  ending: ui.Ending? = run_on_screen(edit app, path) catch e {
+    Log.line("gain-one-clap: can't use the terminal: {e}")
+    none
+  }
+
+  if app.has_unsaved_lap() { saving.report_unsaved(path) }
+  exit_status(ending, app.has_unsaved_lap())
 }

@@ -2,6 +2,7 @@
 import sim
 import sockets { FakeSignals }
 import system { FakeDisk, FakeEnv, FakeLog, FakeStdin, FakeStdout }
+import tasks
 import unix { FakeTerminal }
 import ./cases { jumps, late }
 import ./cast { Member }
