@@ -3,20 +3,28 @@
 import ./book { Book }
 import ./cast { Member }
 import ./levels { Level }
+import ./partner { Delay }
+import ./piece { Piece }
 
-// These pass the opening hold of her concert.
-pub const opening: List<Int> = [750, 1500, 2250, 3000, 3750, 4500, 5250, 6000]
+// Her piece after keys that arrive at these times.
+pub fn with_ada(claps: [Int], level: Level = :rehearsal, delay: Delay = 0) -> Piece {
+  var piece = Member.ada.piece(0, level, delay)
+  for at in claps { piece.clap(at) }
+  piece
+}
 
-// These go on to pass its other hold, without a lurch.
-pub const both_holds: List<Int> =
-  opening + [6675, 7350, 8025, 8700, 9375, 10_125, 10_875, 11_625, 12_375, 13_125, 13_875, 14_625]
+// These pass the opening hold of her rehearsal, and of her concert.
+pub const rehearsal_opening: List<Int> = [750, 1500, 2250, 3000]
+pub const concert_opening: List<Int> = rehearsal_opening + [3750, 4500, 5250, 6000]
 
-pub const smooth_lap: List<Int> = both_holds + [15_300, 15_975, 16_650, 17_325, 18_000]
+// These go on to pass her concert's other hold, without a lurch.
+pub const concert_holds: List<Int> = concert_opening
+  + [6675, 7350, 8025, 8700, 9375, 10_125, 10_875, 11_625, 12_375, 13_125, 13_875, 14_625]
+
+pub const smooth_lap: List<Int> = concert_holds + [15_300, 15_975, 16_650, 17_325, 18_000]
 
 // A lap of her rehearsal in two jumps. Moving its sixth clap makes the score worse than 0.
-pub fn jumps(sixth: Int = 4125) -> List<Int> {
-  [750, 1500, 2250, 3000, 3375, sixth, 4875, 5625, 6000]
-}
+pub fn jumps(sixth: Int = 4125) -> List<Int> { rehearsal_opening + [3375, sixth, 4875, 5625, 6000] }
 
 // When the keys arrive for these claps.
 pub fn late(claps: [Int], delay: Int = 100) -> List<Int> { claps.map(at => at + delay) }

@@ -1,4 +1,4 @@
-import ./cases { both_holds, opening, smooth_lap }
+import ./cases { concert_holds, concert_opening, smooth_lap, with_ada }
 import ./piece { Ending }
 import ./players { Player }
 
@@ -99,44 +99,38 @@ test "a player with good timing can lap every concert and encore" {
   expect piece.ending == :lapped
 }
 
-fn with_ada(level: Level, claps: [Int]) -> Piece {
-  var piece = Member.ada.piece(0, level)
-  for at in claps { piece.clap(at) }
-  piece
-}
-
 // The ending, both counts and the holds passed, 50 ms after the last clap.
 fn outcome(level: Level, claps: [Int]) -> (Ending?, Int, Int, Int) {
-  var piece = with_ada(level, claps)
+  var piece = with_ada(claps, level)
   piece.advance(piece.now + 50)
   (piece.ending, piece.claps.size, piece.partner_claps.size, piece.course.passed.size)
 }
 
 test outcome {
-  :concert, opening + [6630]        => (none, 9, 8, 1)
-  :concert, opening + [6629]        => (:lurched, 9, 8, 1)
-  :encore, opening + [6629]         => (:lurched, 9, 8, 1)
-  :rehearsal, opening + [6629]      => (none, 9, 8, 1)
-  :concert, opening + [7500]        => (:lurched, 9, 10, 1)
-  :concert, smooth_lap              => (:lapped, 25, 24, 2)
-  :encore, smooth_lap               => (:lapped, 25, 24, 2)
-  :concert, both_holds + [14_988]   => (:lurched, 21, 20, 2)
-  :rehearsal, both_holds + [14_988] => (:lapped, 21, 20, 2)
+  :concert, concert_opening + [6630]   => (none, 9, 8, 1)
+  :concert, concert_opening + [6629]   => (:lurched, 9, 8, 1)
+  :encore, concert_opening + [6629]    => (:lurched, 9, 8, 1)
+  :rehearsal, concert_opening + [6629] => (none, 9, 8, 1)
+  :concert, concert_opening + [7500]   => (:lurched, 9, 10, 1)
+  :concert, smooth_lap                 => (:lapped, 25, 24, 2)
+  :encore, smooth_lap                  => (:lapped, 25, 24, 2)
+  :concert, concert_holds + [14_988]   => (:lurched, 21, 20, 2)
+  :rehearsal, concert_holds + [14_988] => (:lapped, 21, 20, 2)
 }
 
 test "a lurch during the opening hold only starts it again" {
-  piece = with_ada(:concert, opening[..7] + [5625])
+  piece = with_ada(concert_opening[..7] + [5625], :concert)
   expect piece.ending is none and piece.course.passed.is_empty() and piece.course.streak == 0
 }
 
 test "the clap that passes the opening hold may lurch" {
-  piece = with_ada(:concert, opening[..6] + [5315, 5930])
+  piece = with_ada(concert_opening[..6] + [5315, 5930], :concert)
   expect holds.is_lurch(piece.course.gaps, 7) and piece.course.passed == [8]
   expect piece.ending is none
 }
 
 test "a lurch loses even if it would have passed a hold" {
-  piece = with_ada(:concert, both_holds[..18] + [13_923, 14_553])
+  piece = with_ada(concert_holds[..18] + [13_923, 14_553], :concert)
   expect piece.course.gaps.last_items(2) == [420, 580]
   expect piece.ending == :lurched and piece.course.passed == [8]
 }

@@ -1,38 +1,32 @@
+import ./cases { rehearsal_opening, with_ada }
 import ./cast { Member }
-import ./levels { Level }
 import ./players { Player }
 
-// Ada claps every 750 ms from 0, and these claps pass her opening hold.
-const opening: List<Int> = [0, 750, 1500, 2250]
+// These join Ada at her very first clap, and pass the opening hold of her rehearsal.
+const unison: List<Int> = [0, 750, 1500, 2250]
 
 // These go on to pass her hold at half a beat.
-const both_holds: List<Int> = opening + [2800, 3375, 4125, 4875, 5625]
+const halfway: List<Int> = unison + [2800, 3375, 4125, 4875, 5625]
 
-fn after_claps(claps: [Int], level: Level = :rehearsal) -> Piece {
-  var piece = Member.ada.piece(0, level)
-  for at in claps { piece.clap(at) }
-  piece
-}
-
-fn advice_after(claps: [Int]) -> Advice { advise(after_claps(claps)) }
+fn advice_after(claps: [Int]) -> Advice { advise(with_ada(claps)) }
 
 test advice_after {
-  []                     => :join
-  [0]                    => :hold
-  [100]                  => :gain
-  [650]                  => :ease_off
-  opening                => :gain
-  opening + [2970]       => :break_free
-  opening + [2800]       => :gently
-  opening + [2625]       => :hold
-  opening + [2500]       => :ease_off
-  opening + [3750]       => :add_one
-  opening + [2600, 2950] => :skip_one
-  both_holds             => :finish
-  both_holds + [7125]    => :add_one
+  []                    => :join
+  [0]                   => :hold
+  [100]                 => :gain
+  [650]                 => :ease_off
+  unison                => :gain
+  unison + [2970]       => :break_free
+  unison + [2800]       => :gently
+  unison + [2625]       => :hold
+  unison + [2500]       => :ease_off
+  unison + [3750]       => :add_one
+  unison + [2600, 2950] => :skip_one
+  halfway               => :finish
+  halfway + [7125]      => :add_one
 }
 
-fn concert_advice(claps: [Int]) -> Advice { advise(after_claps(claps, :concert)) }
+fn concert_advice(claps: [Int]) -> Advice { advise(with_ada(claps, :concert)) }
 
 // Whatever went wrong, the player is told which way to drift.
 test concert_advice {
@@ -44,20 +38,19 @@ test concert_advice {
 }
 
 test "a dropped clap is pointed out when it leaves the marker in the yellow stretch" {
-  holding = after_claps(opening + [2610, 4110])
+  holding = with_ada(unison + [2610, 4110])
   expect holding.course.gaps.last() == -480 and advise(holding) == :add_one
-  finishing = after_claps(both_holds + [6200, 7500])
+  finishing = with_ada(halfway + [6200, 7500])
   expect finishing.course.gaps.last() == 0 and advise(finishing) == :add_one
 }
 
 // The latest gap, and the advice for it.
 fn told_at(claps: [Int]) -> (Int?, Advice) {
-  piece = after_claps(claps)
+  piece = with_ada(claps)
   (piece.course.gaps.last(), advise(piece))
 }
 
-const four: List<Int> = [750, 1500, 2250, 3000]
-const drifting: List<Int> = four + [3750, 4550, 5350, 6150, 6950, 7750]
+const drifting: List<Int> = rehearsal_opening + [3750, 4550, 5350, 6150, 6950, 7750]
 
 // A clap is dropped and made up, and then the opening hold is passed.
 const made_up: List<Int> = [750, 2250, 2625, 3000, 3750, 4500, 5250, 6000]
@@ -65,12 +58,12 @@ const made_up: List<Int> = [750, 2250, 2625, 3000, 3750, 4500, 5250, 6000]
 test told_at {
   drifting                                   => (-301, :catch_up)
   drifting + [8550, 9350, 10_150]            => (-501, :catch_up)
-  four + [4050]                              => (-400, :catch_up)
-  four + [4125]                              => (-500, :catch_up)
-  four + [4126]                              => (-501, :add_one)
-  four + [4200]                              => (-600, :add_one)
-  four + [4500]                              => (-1000, :add_one)
-  four + [4500, 5250]                        => (-1000, :add_one)
+  rehearsal_opening + [4050]                 => (-400, :catch_up)
+  rehearsal_opening + [4125]                 => (-500, :catch_up)
+  rehearsal_opening + [4126]                 => (-501, :add_one)
+  rehearsal_opening + [4200]                 => (-600, :add_one)
+  rehearsal_opening + [4500]                 => (-1000, :add_one)
+  rehearsal_opening + [4500, 5250]           => (-1000, :add_one)
   made_up + [6800, 7600, 8400, 9200, 10_000] => (-301, :catch_up)
 }
 
@@ -83,13 +76,13 @@ test "a player who's on course is never told that their count is out" {
 }
 
 test "a lap by jumps rates below a lap by drifting" {
-  jumped = after_claps(both_holds + [6000])
+  jumped = with_ada(halfway + [6000])
   expect jumped.ending == :lapped and count_lurches(jumped.course) == 3 and stars(3) == "★☆☆"
-  expect count_lurches(after_claps(opening + [2950, 3650]).course) == 0 and stars(0) == "★★★"
+  expect count_lurches(with_ada(unison + [2950, 3650]).course) == 0 and stars(0) == "★★★"
 }
 
 test "advice stays up after the partner's next clap" {
-  var piece = after_claps(opening + [2970])
+  var piece = with_ada(unison + [2970])
   piece.advance(3300)
   expect advise(piece) == :break_free
 }

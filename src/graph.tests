@@ -1,11 +1,10 @@
-import ./cases { opening }
+import ./cases { concert_opening, with_ada }
 import ./cast { Member }
 import ./levels { Level }
 
 fn graph_of(claps: [Int], size: (Int, Int), level: Level = :rehearsal) -> Frame {
-  var piece = Member.ada.piece(0, level), frame = Frame.new(size)
-  for at in claps { piece.clap(at) }
-  draw(edit frame, piece)
+  var frame = Frame.new(size)
+  draw(edit frame, with_ada(claps, level))
   frame
 }
 
@@ -39,8 +38,7 @@ test "a single clap can be drawn, at any size" {
 }
 
 test "each part of the line has the color of the clap that it leads to" {
-  var piece = Member.ada.piece(0)
-  for at in [0, 750, 1500, 2250, 2940, 3500] { piece.clap(at) }
+  piece = with_ada([0, 750, 1500, 2250, 2940, 3500])
   styles = List.filled_by(piece.claps.size, index => style_of(piece, index))
   expect styles == [inks.player, inks.done, inks.done, inks.done, inks.partner, inks.player]
 }
@@ -56,10 +54,10 @@ test "the graph starts at the player's first clap, however long they listened" {
 
 test "a lurch that loses a piece is marked where it landed" {
   (at, row) = each((6375, 2), (6629, 3), (7100, 4))
-  frame = graph_of(opening + [at], (27, 7), :concert)
+  frame = graph_of(concert_opening + [at], (27, 7), :concert)
   line = frame.text().lines()[row]
   expect line.ends_with("✗") and line.char_count() == 27 and frame.text().count("✗") == 1
-  expect not graph_of(opening + [at], (27, 7), :rehearsal).text().contains("✗")
+  expect not graph_of(concert_opening + [at], (27, 7), :rehearsal).text().contains("✗")
 }
 
 type Pause = Int where 0 <= it <= 2500

@@ -1,4 +1,4 @@
-import ./cases { smooth_lap }
+import ./cases { smooth_lap, with_ada }
 import ./cast { Member }
 import ./holds { Hold }
 import ./levels { Level }
@@ -7,8 +7,7 @@ import ./players { Player }
 
 // Ada's piece at `now`, after these claps. She claps every 750 ms from 0.
 fn ring_at(now: Int, claps: [Int], delay: Delay = 0) -> Frame {
-  var piece = Member.ada.piece(0, delay: delay), frame = Frame.new((40, 20))
-  for at in claps { piece.clap(at) }
+  var piece = with_ada(claps, delay: delay), frame = Frame.new((40, 20))
   piece.advance(now)
   draw(edit frame, piece, "Ada")
   frame
@@ -189,8 +188,7 @@ test "the pink arc covers the places where a clap tugs the partner, and no other
 }
 
 test "the player's trail runs from the top to their marker" {
-  var piece = Member.ada.piece(0)
-  for at in [750, 1275] { piece.clap(at) }
+  piece = with_ada([750, 1275])
 
   // The opening hold's stretch covers its first part.
   expect spans(large_ring(piece), inks.player, 90, 300)
@@ -209,8 +207,8 @@ test "an encore has a hand until the eighth clap, and the other levels keep thei
 }
 
 test "an encore without its hand still has the marker and the flashing names" {
-  var piece = Member.ada.piece(0, :encore), frame = Frame.new((40, 20))
-  for at in smooth_lap[..8] { piece.clap(at) }
+  piece = with_ada(smooth_lap[..8], :encore)
+  var frame = Frame.new((40, 20))
   expect not has_hand(large_ring(piece))
   draw(edit frame, piece, "Ada")
   expect marker(frame) == (20, 2) and is_lit(frame, "You") and is_lit(frame, "Ada")

@@ -1,10 +1,9 @@
-import ./cases { jumps, smooth_lap }
+import ./cases { jumps, smooth_lap, with_ada }
 import ./cast { Member }
 import ./levels { Level }
 
 fn score_of(level: Level, claps: [Int]) -> Int {
-  var piece = Member.ada.piece(0, level)
-  for at in claps { piece.clap(at) }
+  var piece = with_ada(claps, level)
   piece.advance(piece.now + 50)
   expect piece.ending == :lapped
   of(piece.course)

@@ -1,4 +1,6 @@
-import ./cases { both_holds, jumps, lapped_at, late, opening, smooth_lap }
+import ./cases {
+  concert_holds, jumps, lapped_at, late, concert_opening, rehearsal_opening, smooth_lap,
+}
 import ./levels { Level }
 import ./players { Player }
 
@@ -192,7 +194,7 @@ test "however a piece ends, its graph stays up while the player claps on" {
       seat.wait(2250)
     }
     :ran_away => seat.press("     ")
-    :lurched => seat.perform("", opening + [6629])
+    :lurched => seat.perform("", concert_opening + [6629])
     :stopped => seat.press(" " + escape)
   }
 
@@ -290,13 +292,13 @@ test "the advice changes just past a quarter beat behind, and just past a whole 
   )
 
   var seat = Seat.new()
-  seat.perform("\r", jumps()[..4] + claps)
+  seat.perform("\r", rehearsal_opening + claps)
   expect seat.piece().course.gaps.last() == gap and seat.screen().contains(advice)
 }
 
 test "a dropped clap that was made up is still called one, until a hold is passed" {
   var seat = Seat.new()
-  seat.perform("\r", jumps()[..4] + [4500, 4875, 5250, 6050, 6850, 7650, 8450, 9250])
+  seat.perform("\r", rehearsal_opening + [4500, 4875, 5250, 6050, 6850, 7650, 8450, 9250])
   expect seat.piece().course.gaps.last() == -301
   expect seat.screen().contains("You've dropped a clap. Slip in an extra one.")
 }
@@ -382,7 +384,7 @@ test "claps in unison are drawn on the row labelled 0.00, even after a stumble" 
 
 test "a graph of one row is labelled 0.00" {
   var seat = Seat.new((40, 16), lapped_at(Level.all))
-  seat.perform("\r", [750, 1500, 2250, 3000])
+  seat.perform("\r", rehearsal_opening)
   seat.wait(100)
   seat.press(escape)
   expect seat.graph_rows() == [("0.00", true)]
@@ -621,7 +623,7 @@ test "the level on the card is played and named, and r repeats it" {
 
 test "a concert's holds fit the sidebar" {
   var seat = Seat.new(book: lapped_at([:rehearsal]))
-  seat.perform("\r", opening[..3])
+  seat.perform("\r", concert_opening[..3])
   screen = seat.screen()
   expect screen.contains("Start together  ●●●○○○○○")
     and screen.contains("1 Hold 0.50       ○○○○○○○○")
@@ -629,7 +631,7 @@ test "a concert's holds fit the sidebar" {
 
 test "the results of a lurch say so, and mark it on the graph" {
   var seat = Seat.new(book: lapped_at([:rehearsal]))
-  screen = seat.results("\r", opening + [6629])
+  screen = seat.results("\r", concert_opening + [6629])
   expect screen.contains("You lurched, and lost to Ada.  9 claps to 8")
     and screen.contains("1.00 ┤")
   expect screen.count("✗") == 2 and screen.contains("✗ lurch") and seat.offers(:bram, :concert)
@@ -680,7 +682,7 @@ test "a smooth lap of a concert opens the encore, which it laps too" {
 
 test "a lurch into place has no score, and leaves the book as it was" {
   var seat = Seat.new(book: lapped_at([:rehearsal]))
-  screen = seat.results("\r", both_holds + [14_988])
+  screen = seat.results("\r", concert_holds + [14_988])
   expect screen.contains("You lurched, and lost to Ada.  21 claps to 20")
   expect not screen.contains("Score") and seat.app.book == lapped_at([:rehearsal])
 }
@@ -689,9 +691,9 @@ test "the results congratulate the player from the 18th lap on" {
   var book = lapped_at([:rehearsal, :concert])
   for member in Member.all[1..] { book.record(member, :encore, 50) }
   var seat = Seat.new(each((80, 24), (40, 16), (80, 12)), book)
-  expect not seat.results("\r", opening + [6629]).contains("Congratulations")
+  expect not seat.results("\r", concert_opening + [6629]).contains("Congratulations")
   expect seat.results("r", smooth_lap).contains("Congratulations")
-  expect seat.results("r", opening + [6629]).contains("Congratulations")
+  expect seat.results("r", concert_opening + [6629]).contains("Congratulations")
 }
 
 // The lines inside the book's border, with one space between their words.
@@ -819,7 +821,7 @@ test "clapping together is judged by where the clap counts" {
 test "a lurch is judged by where the clap counts" {
   (last, gap, ending) = each((6670, 147, none), (6669, 162, some(Ending.lurched)))
   var seat = Seat.new(book: lapped_at([:rehearsal]), delay: 40)
-  seat.perform("\r", late(opening, 40) + [last])
+  seat.perform("\r", late(concert_opening, 40) + [last])
   expect seat.piece().course.gaps.last_items(2) == [0, gap] and seat.piece().ending == ending
 }
 
