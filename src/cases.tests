@@ -1,5 +1,5 @@
-// Claps and books that several tests share. The claps are with Ada, who claps every 750 ms from 0
-// until she's tugged.
+// Claps, books and pauses that several tests share. The claps are with Ada, who claps every 750 ms
+// from 0 until she's tugged.
 import ./book { Book }
 import ./cast { Member }
 import ./levels { Level }
@@ -38,3 +38,12 @@ pub fn lapped_at(levels: [Level]) -> Book {
 
   book
 }
+
+// A drawn wait, in milliseconds. One of these can be enough to be left behind.
+pub type Pause = Int where 0 <= it <= 3000
+
+// About one beat on average, for tests that need a drawn piece to last for many claps.
+pub type ShortPause = Int where 0 <= it <= 1500
+
+// For tests that need a piece to be still going after two claps and a wait.
+pub type SafePause = Int where 0 <= it <= 1000

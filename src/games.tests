@@ -8,6 +8,7 @@ import server/scenarios { HostProcess, read_file, run_command, start_command, wr
 import ./book_file
 import ./cases { jumps, late, smooth_lap }
 import ./main
+import ./screens { one_line }
 
 fn on_one_machine(scene: fn()) {
   // Scores depend on the exact times of claps.
@@ -29,7 +30,7 @@ fn press(game: HostProcess, keys: Str) -> Text {
   pause(2000)
   var pane = tui.Pane.new(80, 24, 0)
   _ = pane.push(game.terminal_output().bytes)
-  pane.frame(0).text().words().list().join(" ")
+  one_line(pane.frame(0).text())
 }
 
 // Starts a piece, and returns at its last clap.

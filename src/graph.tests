@@ -1,4 +1,4 @@
-import ./cases { concert_opening, with_ada }
+import ./cases { Pause, concert_opening, with_ada }
 import ./cast { Member }
 import ./levels { Level }
 
@@ -60,7 +60,6 @@ test "a lurch that loses a piece is marked where it landed" {
   expect not graph_of(concert_opening + [at], (27, 7), :rehearsal).text().contains("✗")
 }
 
-type Pause = Int where 0 <= it <= 2500
 type Pauses = List<Pause> where it.size <= 6
 type Rows = Int where 3 <= it <= 24
 

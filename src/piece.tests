@@ -1,3 +1,5 @@
+import ./cases { ShortPause }
+
 // A partner who claps every 600 ms from 0, and one hold of two claps at half a beat.
 fn piece_with(pull: partner.Pull, delay: Delay = 0) -> Piece {
   habits = Habits { period: 600, pull, reach: 150, manner: :follows }
@@ -83,11 +85,9 @@ test "nothing changes a lap once it's made" {
   expect piece.ending == :lapped and piece.claps.size == 6 and piece.partner_claps.size == 5
 }
 
-type Pause = Int where 0 <= it <= 1500
-
 test "how often the screen is drawn makes no difference" (
   habits: Habits,
-  pauses: List<Pause>,
+  pauses: List<ShortPause>,
   drawn_delay: Delay,
 ) {
   delay = each(0, drawn_delay)
@@ -145,7 +145,7 @@ test "stopping counts a clap that the partner has made, and no other" {
 
 test "a partner who answers a beat late plays the same piece at any delay" (
   drawn: Habits,
-  pauses: List<Pause>,
+  pauses: List<ShortPause>,
   delay: Delay,
 ) {
   habits = Habits { ..drawn, manner: :lags }
@@ -162,7 +162,7 @@ test "a partner who answers a beat late plays the same piece at any delay" (
 
 test "the partner's claps as they sound are within its pull, and are the ones that count" (
   habits: Habits,
-  pauses: List<Pause>,
+  pauses: List<ShortPause>,
   delay: Delay,
 ) {
   var piece = Piece.new(habits, [], 0, delay: delay), bells: List<Int> = [0]

@@ -1,9 +1,10 @@
-import ./cases { smooth_lap, with_ada }
+import ./cases { SafePause, smooth_lap, with_ada }
 import ./cast { Member }
 import ./holds { Hold }
 import ./levels { Level }
 import ./partner { Delay }
 import ./players { Player }
+import ./screens { find_cells }
 
 // Ada's piece at `now`, after these claps. She claps every 750 ms from 0.
 fn ring_at(now: Int, claps: [Int], delay: Delay = 0) -> Frame {
@@ -64,23 +65,11 @@ fn is_dots(glyph: Char) -> Bool { glyph is '⠁'..='⣿' }
 
 // The places of the cells that have this style and such a glyph, each within half a turn of `near`.
 fn places(frame: Frame, style: Style, near: Int, is_wanted: fn(Char) -> Bool) -> List<Int> {
-  var found = List<Int>()
-  for row, runs in frame.runs() {
-    var column = 0
-    for run in runs {
-      for glyph in run.text.chars {
-        if run.style == style and is_wanted(glyph) {
-          (left, up) = (99.5 - F64(2 * column), 98.5 - F64(4 * row))
-          place = (left.atan2(up) * 1000.0 / tau).round().to_int_clamped(-500, 500)
-          found.push(near + (place - near + 500).floor_mod(1000) - 500)
-        }
-
-        column += 1
-      }
-    }
-  }
-
-  found
+  find_cells(frame, style, is_wanted).map(((column, row)) => {
+    (left, up) = (99.5 - F64(2 * column), 98.5 - F64(4 * row))
+    place = (left.atan2(up) * 1000.0 / tau).round().to_int_clamped(-500, 500)
+    near + (place - near + 500).floor_mod(1000) - 500
+  })
 }
 
 // Whether the dots in this style run from one place to the other, and are nowhere else.
@@ -135,8 +124,7 @@ test "the hand turns clockwise once in a beat" {
   }
 }
 
-type Pause = Int where 0 <= it <= 1000
-type Pauses = List<Pause> where it.size <= 2
+type Pauses = List<SafePause> where it.size <= 2
 
 // The piece after a clap at the end of each pause. Two claps are too few to end it.
 fn after_pauses(member: Member, pauses: Pauses) -> Piece {
@@ -145,7 +133,7 @@ fn after_pauses(member: Member, pauses: Pauses) -> Piece {
   piece
 }
 
-test "a clap lands where the hand points" (member: Member, pauses: Pauses, wait: Pause) {
+test "a clap lands where the hand points" (member: Member, pauses: Pauses, wait: SafePause) {
   var piece = after_pauses(member, pauses)
   piece.advance(piece.now + wait)
   frame = large_ring(piece)
@@ -227,7 +215,7 @@ test "a delay doesn't hold the hand back" {
 test "a clap lands where the hand pointed, a delay before its key arrived" (
   member: Member,
   pauses: Pauses,
-  wait: Pause,
+  wait: SafePause,
   delay: Delay,
 ) {
   var piece = member.piece(0, delay: delay)

@@ -1,8 +1,9 @@
 import ./cases {
-  concert_holds, jumps, lapped_at, late, concert_opening, rehearsal_opening, smooth_lap,
+  Pause, concert_holds, jumps, lapped_at, late, concert_opening, rehearsal_opening, smooth_lap,
 }
 import ./levels { Level }
 import ./players { Player }
+import ./screens { find_cells, one_line }
 
 const escape = "\x1b"
 const up = "\x1b[A"
@@ -305,19 +306,7 @@ test "a dropped clap that was made up is still called one, until a hold is passe
 
 // The column and row of each marker on the screen. Its ink tells it from the dots of a tally.
 fn Seat.markers(edit self) -> List<(Int, Int)> {
-  var found = List<(Int, Int)>()
-  for row, runs in @frame().runs() {
-    var column = 0
-    for run in runs {
-      is_lit = run.style == tui.Style { ..inks.player, reverse: true }
-      for glyph in run.text.chars {
-        if is_lit and glyph == '●' { found.push((column, row)) }
-        column += 1
-      }
-    }
-  }
-
-  found
+  find_cells(@frame(), tui.Style { ..inks.player, reverse: true }, glyph => glyph == '●')
 }
 
 test "the marker shows in Fitz's first stretch, where a small ring has the names" {
@@ -453,7 +442,7 @@ test "the results have the graph and the next card, from 40 by 16 or 80 by 12 up
   expect screen.contains(words.verdict(ending, member)) and screen.contains("0.00 ┤")
 
   (_, _, pull, reach) = cards[Int(member.next())]
-  unwrapped = screen.replace("│", " ").words().list().join(" ")
+  unwrapped = one_line(screen)
   expect unwrapped.contains("Pulls up to {pull} ms a beat, toward claps within {reach} ms.")
   expect unwrapped.contains("{level.title} {levels.describe(level)}")
 }
@@ -483,7 +472,7 @@ fn had_graph(size: (Int, Int), headline: Str, member: Member) -> Bool {
   frame.text().contains("#")
 }
 
-fn asks_for_room(screen: Str) -> Bool { screen.words().list().join(" ").contains("larger window") }
+fn asks_for_room(screen: Str) -> Bool { one_line(screen).contains("larger window") }
 
 test "the graph appears wherever it used to, and otherwise the screen asks for room" {
   columns = each(11, 12, 13, 16, 20, 24, 30, 39, 40, 50, 60, 71, 80, 100, 200)
@@ -519,7 +508,6 @@ test "an hour in unison still ends with its graph" {
   expect screen.contains("4,801 claps to 4,801, in 3600 s") and screen.contains("1.00 ┤")
 }
 
-type Pause = Int where 0 <= it <= 3000
 type Side = Int where 0 <= it <= 100
 
 type Step =
@@ -700,7 +688,7 @@ test "the results congratulate the player from the 18th lap on" {
 fn Seat.book_lines(edit self) -> List<Text> {
   screen = @screen()
   inside = screen.lines().filter(line => line.contains("│"))
-  inside.map(line => line.replace("│", " ").words().list().join(" "))
+  inside.map(line => one_line(line))
 }
 
 test "an empty book has six rehearsals open and twelve entries locked" {
