@@ -447,55 +447,49 @@ test "the results have the graph and the next card, from 40 by 16 or 80 by 12 up
   expect unwrapped.contains("{level.title} {levels.describe(level)}")
 }
 
-// Whether the results had a graph at this size before there were levels. This is their layout then.
-fn had_graph(size: (Int, Int), headline: Str, member: Member) -> Bool {
-  next = member.next()
-  var session = ui.Session.new(size)
-  frame = session.render((edit provider) => with ui.View = edit provider {
-    ui.column(height: :fill, padding: (1, 0), () => {
-      ui.column(padding: (1, 0), () => ui.text("\n{headline}"))
-      ui.with_size((columns, rows) => if columns >= 10 and rows >= 3 { ui.label("#") })
-      ui.panel("", padding: (1, 0), () => {
-        ui.text("{next.title}  {cast.describe(next)}")
-        ui.text("Pulls up to {next.pull} ms a beat, toward claps within {next.reach} ms.")
-      })
-    })
-
-    _ = ui.is_pressed(:enter, help: "play with {next.title}")
-    _ = ui.is_pressed(:right, help: "other partners")
-    _ = ui.is_pressed(:char('r'), help: "{member.title} again")
-    _ = ui.is_pressed(:char('m'), help: "mute")
-    _ = ui.is_pressed(:char('q'), help: "quit")
-    ui.key_help()
-  })
-
-  frame.text().contains("#")
-}
-
 fn asks_for_room(screen: Str) -> Bool { one_line(screen).contains("larger window") }
 
-test "the graph appears wherever it used to, and otherwise the screen asks for room" {
-  columns = each(11, 12, 13, 16, 20, 24, 30, 39, 40, 50, 60, 71, 80, 100, 200)
+// Widths, each with the number of rows from which the results must have a graph. A narrower screen
+// wraps more of the text, and one of 11 columns needn't have a graph at all.
+const rows_for_graph: List<(Int, Int?)> = [
+  (11, none),
+  (12, 39),
+  (13, 36),
+  (16, 30),
+  (20, 22),
+  (24, 20),
+  (30, 18),
+  (39, 14),
+  (40, 14),
+  (50, 14),
+  (60, 11),
+  (71, 10),
+  (80, 10),
+  (100, 10),
+  (200, 10),
+]
+
+test "the results have a graph at each size that must, and otherwise have one or ask for room" {
+  (columns, enough_rows) = each(rows_for_graph)
 
   // These results have the most to say.
   var seat = Seat.new(book: lapped_at(Level.all))
   _ = seat.results("\r", smooth_lap)
   seat.app.note_failed_save()
-  headline = seat.screen().lines()[1].trim()
   for rows in 5..if columns < 30 { 48 } else { 20 } {
     seat.session.resize((columns, rows))
     screen = seat.screen()
     has_graph = screen.contains("0.00 ┤")
-    expect has_graph or not had_graph((columns, rows), headline, :ada)
+    if enough_rows is some(enough) and rows >= enough { expect has_graph }
     expect asks_for_room(screen) != has_graph
   }
 }
 
-test "the model of the old results needs the rows that they did" {
-  (columns, rows) = each((80, 10), (40, 14))
-  headline = "You stopped before lapping Ada.  1 clap to 1, in 0 s."
-  expect had_graph((columns, rows), headline, :ada)
-    and not had_graph((columns, rows - 1), headline, :ada)
+test "a piece that was stopped has its graph at 80 by 10 and 40 by 14" {
+  var seat = Seat.new(each((80, 10), (40, 14)))
+  seat.press("\r " + escape)
+  screen = seat.screen()
+  expect screen.contains("You stopped before lapping Ada.") and screen.contains("0.00 ┤")
 }
 
 test "an hour in unison still ends with its graph" {
