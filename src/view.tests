@@ -3,76 +3,8 @@ import ./cases {
 }
 import ./levels { Level }
 import ./players { Player }
-import ./screens { find_cells, one_line }
-
-const escape = "\x1b"
-const up = "\x1b[A"
-const down = "\x1b[B"
-const right = "\x1b[C"
-const left = "\x1b[D"
-
-// The game on a screen with no terminal, and the time there.
-type Seat { app: App, session: ui.Session, now: Int = 0 }
-
-fn Seat.new(size: (Int, Int) = (80, 24), book: Book = Book.new(), delay: Delay = 0) -> Seat {
-  var seat = Seat { app: App.new(book, delay), session: ui.Session.new(size) }
-  _ = seat.screen()
-  seat
-}
-
-fn Seat.frame(edit self) -> tui.Frame {
-  @session.render((edit provider) => with ui.View = edit provider { show(edit @app) })
-}
-
-fn Seat.screen(edit self) -> Text { @frame().text() }
-
-fn Seat.press(edit self, keys: Str) {
-  @session.send_keys(keys)
-  _ = @frame()
-}
-
-fn Seat.wait(edit self, ms: Int) {
-  @now += ms
-  @session.advance(Duration.from_ms(ms))
-  _ = @frame()
-}
-
-// Claps as a steady player would, until the piece ends or this many claps have been made.
-fn Seat.play(edit self, claps: Int = 100) {
-  var player = Player.new(1, 15.0)
-  for _ in 0..claps {
-    :playing(_, piece) = @app.stage else return
-    if piece.ending is not none { return }
-    @wait(player.next_clap(piece) - @now)
-    @press(" ")
-  }
-}
-
-// Presses the key that starts a piece, and claps at these times after it.
-fn Seat.perform(edit self, key: Str, claps: [Int]) {
-  start = @now
-  @press(key)
-  for at in claps {
-    @wait(start + at - @now)
-    @press(" ")
-  }
-}
-
-// Performs a piece, and returns its results.
-fn Seat.results(edit self, key: Str, claps: [Int]) -> Text {
-  @perform(key, claps)
-  @wait(50)
-  @wait(1500)
-  @screen()
-}
-
-fn after_a_lap(size: (Int, Int) = (80, 24)) -> Seat {
-  var seat = Seat.new(size)
-  seat.press("\r")
-  seat.play()
-  seat.wait(1500)
-  seat
-}
+import ./screens { Columns, Rows, asks_for_room, find_cells, large_enough, one_line }
+import ./seats { Seat, after_a_lap, cards, down, escape, left, right, up }
 
 test "the welcome states the partner's pull, and the arrows choose another" {
   var seat = Seat.new()
@@ -81,32 +13,6 @@ test "the welcome states the partner's pull, and the arrows choose another" {
   expect seat.screen().contains("play with Bram")
   seat.press(left + left)
   expect seat.screen().contains("play with Fitz")
-}
-
-// What each partner's card says, in the order that they're offered: their name, how their
-// description begins, their pull and their reach.
-const cards: List<(Text, Text, Int, Int)> = [
-  ("Ada", "Steady", 12, 120),
-  ("Bram", "Eager to agree", 25, 170),
-  ("Cleo", "Chases you", 30, 240),
-  ("Dov", "Lets you go", 32, 240),
-  ("Elsa", "Thinks it over", 35, 180),
-  ("Fitz", "Answers every", 40, 200),
-]
-
-// Whether the screen has the card at this position, and no other. The sidebar wraps it.
-fn Seat.shows_card(edit self, position: Size) -> Bool {
-  screen = @screen()
-  (name, description, pull, reach) = cards[position]
-  screen.count("Pulls up to") == 1
-    and screen.contains("│ {name}  {description}")
-    and screen.contains("Pulls up to {pull} ms a beat,")
-    and screen.contains("toward claps within {reach} ms.")
-}
-
-fn Seat.piece(self) -> Piece {
-  :playing(_, piece) = @app.stage else panic("no piece is being played")
-  piece
 }
 
 test "a partner has the same card before, during and after a piece" {
@@ -379,9 +285,6 @@ test "a graph of one row is labelled 0.00" {
   expect seat.graph_rows() == [("0.00", true)]
 }
 
-type Columns = Int where 40 <= it <= 120
-type Rows = Int where 12 <= it <= 30
-
 // Checks the screen of a player who joined in unison, and clapped again after this pause.
 fn expect_marker(size: (Int, Int), member: Member, level: Level, delay: Delay, pause: Int) {
   var app = App.new(lapped_at(Level.all), delay)
@@ -405,7 +308,7 @@ test "the marker shows, from 40 by 16 or 80 by 12 up" (
   columns: Columns,
   rows: Rows,
 ) {
-  size = (Int(columns), max(rows, if columns < 80 { 16 } else { 12 }))
+  size = large_enough(columns, rows)
   expect_marker(size, member, level, delay, pause)
 }
 
@@ -436,7 +339,7 @@ test "the results have the graph and the next card, from 40 by 16 or 80 by 12 up
 
   for at in claps { app.clap(at) }
   app.finish(if ending is :stopped { 0 } else { 600_000 })
-  size = (Int(columns), max(rows, if columns < 80 { 16 } else { 12 }))
+  size = large_enough(columns, rows)
   var seat = Seat { app, session: ui.Session.new(size) }
   screen = seat.screen()
   expect screen.contains(words.verdict(ending, member)) and screen.contains("0.00 ┤")
@@ -446,8 +349,6 @@ test "the results have the graph and the next card, from 40 by 16 or 80 by 12 up
   expect unwrapped.contains("Pulls up to {pull} ms a beat, toward claps within {reach} ms.")
   expect unwrapped.contains("{level.title} {levels.describe(level)}")
 }
-
-fn asks_for_room(screen: Str) -> Bool { one_line(screen).contains("larger window") }
 
 // Widths, each with the number of rows from which the results must have a graph. A narrower screen
 // wraps more of the text, and one of 11 columns needn't have a graph at all.
@@ -550,14 +451,6 @@ test "whatever the keys and the screen's size, a piece ends with a new partner" 
   }
 
   expect seat.screen() succeeds
-}
-
-// Whether the card is this partner's, at this level and no other.
-fn Seat.offers(edit self, member: Member, level: Level) -> Bool {
-  screen = @screen()
-  @shows_card(Int(member))
-    and screen.contains("│ {level.title}  {levels.describe(level)}")
-    and Level.all.count(other => screen.contains(other.title)) == 1
 }
 
 test "with no book, Up and Down change nothing" {
