@@ -5,20 +5,35 @@ import ./book { Book }
 import ./cast { Member }
 import ./inks
 import ./levels { Level }
+import ./notices
 import ./words
 
 const name_width = 4
 const entry_width = 10
 
-// The room that the page takes, with its border.
-pub const columns = name_width + entry_width * Level.all.size + 4
+// The room that the table takes, with its border.
+const width = name_width + entry_width * Level.all.size + 4
 
-pub fn rows(laps: Book) -> Size {
+fn height(laps: Book) -> Size {
   Member.all.size + if laps.is_full() { 5 } else { 4 }
 }
 
 pub fn show(laps: Book) {
-  ui.panel("Your best laps", width: :fixed(columns), padding: (1, 0), () => {
+  ui.with_size((columns, rows) => {
+    if columns < width or rows < height(laps) { return notices.ask_for_room("book") }
+    ui.spacer()
+    ui.row(() => {
+      ui.spacer()
+      show_table(laps)
+      ui.spacer()
+    })
+
+    ui.spacer()
+  })
+}
+
+fn show_table(laps: Book) {
+  ui.panel("Your best laps", width: :fixed(width), padding: (1, 0), () => {
     headings = Level.all.map(level => level.title.pad_start(entry_width)).join("")
     ui.label(headings, style: inks.strong, align: :right)
     for member in Member.all {

@@ -2,14 +2,13 @@
 import extra/term_ui as ui
 import extra/tui { Run }
 import ./app { App, Lap }
-import ./book { Book }
 import ./book_page
+import ./card
 import ./cast { Member }
 import ./coach
 import ./graph
 import ./inks
-import ./levels
-import ./partner { Delay }
+import ./notices
 import ./piece { Ending, Piece }
 import ./ring
 import ./words
@@ -41,7 +40,7 @@ const method =
 // `is_screen_behind` says that the terminal has yet to take an earlier frame.
 pub fn show(edit app: App, is_screen_behind: Bool = false) {
   ui.column(height: :fill, padding: (1, 0), () => match app.stage {
-    _ if app.is_book_shown => best_laps(app.book)
+    _ if app.is_book_shown => book_page.show(app.book)
     :welcome => welcome(app)
     :playing(member, piece) => performance(member, piece)
     :reviewing(member, piece) => review(app, member, piece)
@@ -116,27 +115,8 @@ fn welcome(app: App) {
     ui.text(method)
   })
 
-  invitation(app)
-  delay_notice(app.delay)
-}
-
-// This floats, so that it takes no room from the instructions or the ring.
-fn delay_notice(delay: Delay) {
-  if delay != 0 { ui.overlay(:top_right, () => ui.label("Delay {delay} ms ")) }
-}
-
-fn best_laps(laps: Book) {
-  ui.with_size((columns, rows) => {
-    if columns < book_page.columns or rows < book_page.rows(laps) { return ask_for_room("book") }
-    ui.spacer()
-    ui.row(() => {
-      ui.spacer()
-      book_page.show(laps)
-      ui.spacer()
-    })
-
-    ui.spacer()
-  })
+  card.show_invitation(app)
+  notices.show_delay(app.delay)
 }
 
 fn performance(member: Member, piece: Piece) {
@@ -154,11 +134,11 @@ fn performance(member: Member, piece: Piece) {
   }))
 
   ui.styled_text([status(member, piece)], wraps: false, align: :center)
-  delay_notice(piece.delay)
+  notices.show_delay(piece.delay)
 }
 
 fn status(member: Member, piece: Piece) -> Run {
-  if piece.ending is some(ending) { return verdict(ending, member) }
+  if piece.ending is some(ending) { return notices.verdict(ending, member) }
   advice = coach.advise(piece)
   Run { text: advice.message, style: if advice.is_warning { inks.trouble } else { inks.strong } }
 }
@@ -167,7 +147,7 @@ fn sidebar(member: Member, piece: Piece) {
   ui.column(width: :fixed(sidebar_width), () => {
     ui.spacer()
     ui.panel("", padding: (1, 0), border_style: inks.faint, () => {
-      card(member)
+      card.show(member)
       tug_meter(piece)
     })
 
@@ -216,9 +196,9 @@ fn review(app: App, member: Member, piece: Piece) {
     })
 
     graph_above(piece, () => if is_roomy {
-      invitation(app)
+      card.show_invitation(app)
     } else {
-      ui.column(padding: (1, 0), () => offer_card(app))
+      ui.column(padding: (1, 0), () => card.show_offer(app))
     })
   })
 }
@@ -229,7 +209,7 @@ fn graph_above(piece: Piece, offer: fn()) {
   ui.with_size((columns, rows) => {
     if columns < graph.min_columns + 2 or rows <= graph.min_rows {
       offer()
-      return ask_for_room("graph")
+      return notices.ask_for_room("graph")
     }
 
     graph_with_legend(piece)
@@ -249,17 +229,10 @@ fn graph_with_legend(piece: Piece) {
   })
 }
 
-// This floats over the list of keys, since nothing else may have any room.
-fn ask_for_room(subject: Str) {
-  ui.overlay(:bottom_left, width: :fill, () => {
-    ui.text("The {subject} needs a larger window.", style: inks.trouble)
-  })
-}
-
 fn summary(member: Member, piece: Piece, ending: Ending) -> List<Run> {
   claps = piece.claps.size.with_noun("clap", "claps")
   var runs: List<Run> = [
-    verdict(ending, member),
+    notices.verdict(ending, member),
     Run {
       text: "  {claps} to {piece.partner_claps.size.with_commas()}, in {words.seconds(piece.length())}.  ",
     },
@@ -294,30 +267,4 @@ fn score_remark(lap: Lap) -> Run {
   } else {
     Run { text: "Score {lap.score}, a new best!  ", style: inks.done }
   }
-}
-
-fn verdict(ending: Ending, member: Member) -> Run {
-  style = if ending is :lapped { inks.done } else { inks.trouble }
-  Run { text: words.verdict(ending, member), style }
-}
-
-fn invitation(app: App) {
-  title = "Your next partner ({Int(app.up_next) + 1} of {Member.all.size})"
-  ui.panel(title, padding: (1, 0), () => offer_card(app))
-}
-
-fn offer_card(app: App) {
-  card(app.up_next)
-  ui.styled_text([
-    Run { text: app.level.title, style: inks.strong },
-    Run { text: "  {levels.describe(app.level)}" },
-  ])
-}
-
-fn card(member: Member) {
-  ui.styled_text([
-    Run { text: member.title, style: inks.partner },
-    Run { text: "  {cast.describe(member)}" },
-  ])
-  ui.text("Pulls up to {member.pull} ms a beat, toward claps within {member.reach} ms.")
 }

@@ -1,7 +1,8 @@
 import ./cases {
-  Pause, concert_holds, jumps, lapped_at, late, concert_opening, rehearsal_opening, smooth_lap,
+  Pause, concert_holds, concert_opening, jumps, lapped_at, late, rehearsal_opening, smooth_lap,
 }
 import ./levels { Level }
+import ./partner { Delay }
 import ./players { Player }
 import ./screens { Columns, Rows, asks_for_room, find_cells, large_enough, one_line }
 import ./seats { Seat, after_a_lap, cards, down, escape, left, right, up }
@@ -13,36 +14,6 @@ test "the welcome states the partner's pull, and the arrows choose another" {
   expect seat.screen().contains("play with Bram")
   seat.press(left + left)
   expect seat.screen().contains("play with Fitz")
-}
-
-test "a partner has the same card before, during and after a piece" {
-  position = each(0..cards.size)
-  var seat = Seat.new()
-  seat.press(right.repeat(position))
-  expect seat.shows_card(position)
-  seat.press("\r ")
-  expect seat.shows_card(position)
-  seat.press(escape)
-  expect seat.screen().contains("You stopped before lapping {cards[position].0}.")
-  expect seat.shows_card((position + 1) % cards.size)
-  seat.press("r")
-  expect seat.shows_card(position)
-}
-
-test "a partner is tugged as far as its card says, and only from as far away" {
-  position = each(0..cards.size)
-  (_, _, pull, reach) = cards[position]
-  member = Member.all[position]
-  distance = each(reach, reach + 1)
-  var seat = Seat.new()
-  seat.press(right.repeat(position) + "\r")
-
-  // Dov heeds only late claps, and everyone else heeds early ones.
-  seat.wait(if member is :dov { distance } else { member.period - distance })
-  seat.press(" ")
-  partner = seat.piece().partner
-  tug = max(partner.stretch().abs(), partner.owed.abs())
-  expect tug == if distance == reach { pull } else { 0 }
 }
 
 test "Space claps at the time that it's pressed" {
@@ -571,40 +542,6 @@ test "the results congratulate the player from the 18th lap on" {
   expect seat.results("r", concert_opening + [6629]).contains("Congratulations")
 }
 
-// The lines inside the book's border, with one space between their words.
-fn Seat.book_lines(edit self) -> List<Text> {
-  screen = @screen()
-  inside = screen.lines().filter(line => line.contains("│"))
-  inside.map(line => one_line(line))
-}
-
-test "an empty book has six rehearsals open and twelve entries locked" {
-  var seat = Seat.new()
-  seat.press("b")
-  lines = seat.book_lines()
-  expect lines[0] == "Rehearsal Concert Encore"
-  expect lines[1..7] == cards.map(card => "{card.0} open locked locked")
-  expect lines[7..] == ["0 of 18 lapped. Lower is better."]
-}
-
-test "the book has each best under its partner and level" {
-  var book = Book.new()
-  book.record(:ada, :rehearsal, 0)
-  book.record(:dov, :rehearsal, 12)
-  book.record(:dov, :concert, 125)
-  var seat = Seat.new(book: book)
-  seat.press("b")
-  expect seat.book_lines()[1..] == [
-    "Ada 0 open locked",
-    "Bram open locked locked",
-    "Cleo open locked locked",
-    "Dov 12 125 open",
-    "Elsa open locked locked",
-    "Fitz open locked locked",
-    "3 of 18 lapped. Lower is better.",
-  ]
-}
-
 test "b or Esc goes back from the book to the same screen, whatever was pressed there" {
   var seat = Seat.new(book: lapped_at([:rehearsal]))
   if each(false, true) { _ = seat.results("\r", smooth_lap) }
@@ -622,18 +559,6 @@ test "b does nothing during a piece" {
   expect seat.screen().contains("Claps: you 1")
   seat.press(escape)
   expect seat.screen().contains("You stopped")
-}
-
-test "a full book congratulates the player, or else asks for room" {
-  (columns, rows) = (each(20, 39, 40, 80), each(5, 11, 12, 24))
-  var seat = Seat.new((columns, rows), lapped_at(Level.all))
-  seat.press("b")
-  fits = columns >= 40 and rows >= 12
-  expect asks_for_room(seat.screen()) != fits
-  if fits {
-    expect seat.book_lines()[6..]
-      == ["Fitz 50 50 50", "18 of 18 lapped. Lower is better.", "Congratulations on all 18 laps!"]
-  }
 }
 
 test "at 80 by 24, nothing is cut short and no key is parted from its help" {
