@@ -1,27 +1,21 @@
 // What the screen shows, and what each key does.
 import extra/term_ui as ui
 import extra/tui { Run }
-import ./app { App, Lap }
+import ./app { App }
 import ./book_page
 import ./card
 import ./cast { Member }
 import ./coach
-import ./graph
 import ./inks
 import ./notices
-import ./piece { Ending, Piece }
+import ./piece { Piece }
+import ./results_page
 import ./ring
 import ./words
 
 const frame_ms = 20
 const sidebar_width = 32
 const meter_width = 10
-
-// With fewer rows than this, the graph gets them all, with no legend or blank rows around it.
-const min_rows_for_legend = 10
-
-// With fewer rows than this, the results have no blank row at the top and no border on the card.
-const min_rows_for_border = 18
 
 // How long a piece stays on the screen after its last clap.
 const bow = 1500ms
@@ -43,7 +37,7 @@ pub fn show(edit app: App, is_screen_behind: Bool = false) {
     _ if app.is_book_shown => book_page.show(app.book)
     :welcome => welcome(app)
     :playing(member, piece) => performance(member, piece)
-    :reviewing(member, piece) => review(app, member, piece)
+    :reviewing(member, piece) => results_page.show(app, member, piece)
   })
 
   handle_events(edit app, ui.elapsed().ms(), is_screen_behind)
@@ -182,89 +176,4 @@ fn checklist(piece: Piece) {
 
   style = if piece.ending == :lapped { inks.done } else { inks.for_hold(course, course.holds.size) }
   ui.label("  Meet again, one clap up", style: style)
-}
-
-fn review(app: App, member: Member, piece: Piece) {
-  ending = piece.ending else panic("a piece is reviewed only once it has ended")
-  ui.with_size((_, rows) => {
-    is_roomy = rows >= min_rows_for_border
-    ui.column(padding: (1, 0), () => {
-      if is_roomy { ui.label("") }
-      ui.styled_text(summary(member, piece, ending))
-      runs = remarks(app)
-      if not runs.is_empty() { ui.styled_text(runs) }
-    })
-
-    graph_above(piece, () => if is_roomy {
-      card.show_invitation(app)
-    } else {
-      ui.column(padding: (1, 0), () => card.show_offer(app))
-    })
-  })
-}
-
-// Fills the room that `offer` leaves with the graph. If that's too little, the offer is cut short,
-// as far as its first row.
-fn graph_above(piece: Piece, offer: fn()) {
-  ui.with_size((columns, rows) => {
-    if columns < graph.min_columns + 2 or rows <= graph.min_rows {
-      offer()
-      return notices.ask_for_room("graph")
-    }
-
-    graph_with_legend(piece)
-    ui.column(height: :at_most(rows - graph.min_rows), offer)
-  })
-}
-
-fn graph_with_legend(piece: Piece) {
-  ui.with_size((_, rows) => {
-    has_legend = rows >= min_rows_for_legend
-    ui.column(height: :fill, padding: (1, if has_legend { 1 } else { 0 }), () => {
-      ui.canvas((edit frame) => graph.draw(edit frame, piece))
-      if has_legend {
-        ui.styled_text(graph.legend(piece), wraps: false, align: :center)
-      }
-    })
-  })
-}
-
-fn summary(member: Member, piece: Piece, ending: Ending) -> List<Run> {
-  claps = piece.claps.size.with_noun("clap", "claps")
-  var runs: List<Run> = [
-    notices.verdict(ending, member),
-    Run {
-      text: "  {claps} to {piece.partner_claps.size.with_commas()}, in {words.seconds(piece.length())}.  ",
-    },
-  ]
-  if ending is :lapped {
-    lurches = coach.count_lurches(piece.course)
-    runs.push(Run { text: coach.stars(lurches), style: inks.goal })
-    runs.push(Run { text: " {lurches.with_noun("lurch", "lurches")}" })
-  }
-
-  runs
-}
-
-// What the results say of the score and the book.
-fn remarks(app: App) -> List<Run> {
-  var runs = List<Run>()
-  if app.lap is some(lap) { runs.push(score_remark(lap)) }
-  if app.lap is not none and app.saving is :failed {
-    runs.push(Run { text: "This lap wasn't saved.  ", style: inks.trouble })
-  }
-
-  if app.book.is_full() {
-    runs.push(Run { text: words.congratulations, style: inks.goal })
-  }
-
-  runs
-}
-
-fn score_remark(lap: Lap) -> Run {
-  if lap.to_beat is some(best) and best <= lap.score {
-    Run { text: "Score {lap.score}, with {best} to beat.  " }
-  } else {
-    Run { text: "Score {lap.score}, a new best!  ", style: inks.done }
-  }
 }
