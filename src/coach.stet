@@ -1,6 +1,9 @@
 // Advice while a piece is played, and a rating once it's won. Neither affects the rules.
 import ./holds { Course, whole_beat }
-import ./piece { Piece, together_ms }
+import ./piece { Piece }
+
+const half_a_beat = whole_beat / 2
+const three_quarters_of_a_beat = whole_beat * 3 / 4
 
 pub table Advice | message: Str                                     | is_warning: Bool {
   join           | "Feel the pulse, then join in with Space as the hand passes the top." | false
@@ -47,35 +50,58 @@ pub fn advise(piece: Piece) -> Advice {
 
   course = piece.course
   gap = course.gaps.last() else return :join
-  (target, margin) = if course.current() is some(hold) {
-    (Int(hold.offset), Int(hold.margin))
-  } else {
-    (whole_beat, together_ms * whole_beat / piece.partner.habits.period)
-  }
-
-  // A dropped or extra clap doesn't move the marker on the ring, so the player has to be told.
-  came_from = if course.passed.is_empty() { 0 } else { course.holds[course.passed.size - 1].offset }
+  stretch = yellow_stretch(piece)
   must_drift = course.level.forbids_lurches
-  if gap < came_from - whole_beat / 2 or gap < target - whole_beat * 3 / 4 {
+
+  // The marker is in the same place whole beats ahead or behind, so the player has to be told.
+  if is_well_behind(gap, stretch, course) {
     return if must_drift or not has_dropped(course) { :catch_up } else { :add_one }
   }
 
-  if gap > target + whole_beat / 2 {
+  if is_well_ahead(gap, stretch) {
     return if must_drift { :drop_back } else { :skip_one }
   }
 
-  if gap > target + margin { return :ease_off }
+  // The player is near enough to steer by the ring.
+  if has_overshot(gap, stretch) { return :ease_off }
   if course.streak > 0 { return :hold }
   if not must_drift and holds.is_lurch(course.gaps, course.gaps.size - 1) { return :gently }
-  is_chased = 0 < gap < whole_beat / 2 and piece.claps[piece.claps.size - 1].has_tugged
-  if is_chased { return :break_free }
+  if is_chased(gap, piece) { return :break_free }
   if course.is_complete() { :finish } else { :gain }
 }
 
+// The gaps that are within `margin` of `middle`.
+data Stretch { middle: Int, margin: Int }
+
+// What the player is aiming for, which is the next hold, or else the finish.
+fn yellow_stretch(piece: Piece) -> Stretch {
+  if piece.course.current() is some(hold) {
+    Stretch { middle: hold.offset, margin: hold.margin }
+  } else {
+    Stretch { middle: whole_beat, margin: piece.finish_margin() }
+  }
+}
+
+// Whether the player is far behind the last hold that they passed, or far short of what's next.
+fn is_well_behind(gap: Int, stretch: Stretch, course: Course) -> Bool {
+  came_from = if course.passed.is_empty() { 0 } else { course.holds[course.passed.size - 1].offset }
+  gap < came_from - half_a_beat or gap < stretch.middle - three_quarters_of_a_beat
+}
+
+fn is_well_ahead(gap: Int, stretch: Stretch) -> Bool { gap > stretch.middle + half_a_beat }
+
+fn has_overshot(gap: Int, stretch: Stretch) -> Bool { gap > stretch.middle + stretch.margin }
+
+// Whether the latest clap was just ahead of the partner's, and tugged it along.
+fn is_chased(gap: Int, piece: Piece) -> Bool {
+  0 < gap < half_a_beat and piece.claps[piece.claps.size - 1].has_tugged
+}
+
 fn has_dropped(course: Course) -> Bool {
+  // With no hold passed, this starts at the second clap, since the first has no gap before it.
   since = course.passed.last() else 1
   for index in since..course.gaps.size {
-    if course.gaps[index] < course.gaps[index - 1] - whole_beat / 2 { return true }
+    if course.gaps[index] < course.gaps[index - 1] - half_a_beat { return true }
   }
 
   false

@@ -9,7 +9,7 @@ import ./levels { Level }
 import ./partner { Delay, Habits, Partner }
 
 // Two claps that are at most this far apart sound as one.
-pub const together_ms = 50
+const together_ms = 50
 
 // The piece falls apart when the player's count is this far below the partner's, or above a lap.
 const lost_by = 3
@@ -123,6 +123,9 @@ pub fn Piece.recent_stretch(self) -> Int {
   [before, after] = @partner_claps.last_items(2) else return 0
   after - before - @partner.habits.period
 }
+
+// Half the width of the finishing stretch, which is `together_ms` as a gap.
+pub fn Piece.finish_margin(self) -> Int { together_ms * whole_beat / @partner.habits.period }
 
 // Whether the partner's next clap will make it a lap.
 pub fn Piece.is_about_to_lap(self) -> Bool {

@@ -7,7 +7,7 @@ import extra/tui { Frame, Style }
 import ./dots { Dots, per_column, per_row }
 import ./holds { whole_beat }
 import ./inks
-import ./piece { Piece, together_ms }
+import ./piece { Piece }
 import ./words
 
 // How long a performer's name stays lit after a clap.
@@ -100,8 +100,8 @@ fn draw_holds(edit canvas: Dots, ring: Circle, piece: Piece) {
   }
 
   if is_finishing {
-    margin = together_ms * whole_beat / piece.partner.habits.period
-    ring.band(edit canvas, 0, margin, if piece.ending == :lapped { inks.done } else { inks.goal })
+    style = if piece.ending == :lapped { inks.done } else { inks.goal }
+    ring.band(edit canvas, 0, piece.finish_margin(), style)
   }
 }
 
