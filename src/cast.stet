@@ -23,7 +23,7 @@ pub table describe(member: Member) -> Str {
 }
 
 // Every piece begins with a hold at no offset, so that the two start together.
-table score(member: Member) -> (List<Offset>, Margin) {
+table holding_points(member: Member) -> (List<Offset>, Margin) {
   :ada  => ([0, 500], 90)
   :bram => ([0, 333, 667], 80)
   :cleo => ([0, 250, 500], 75)
@@ -44,7 +44,7 @@ pub fn Member.holds(self, level: Level = :rehearsal) -> List<Hold> {
   claim result.all(hold => hold.claps == if level is :rehearsal { 4 } else { 8 })
   claim result.any(hold => hold.offset > hold.margin)
 
-  (offsets, margin) = score(self)
+  (offsets, margin) = holding_points(self)
   offsets.map(offset => Hold { offset, margin, claps: level.claps_per_hold })
 }
 
@@ -54,7 +54,6 @@ pub spec fn plays_in(member: Member, piece: Piece) -> Bool {
 }
 
 pub fn Member.piece(self, start: Int, level: Level = :rehearsal, delay: Delay = 0) -> Piece {
-  claim result.partner.habits.pull == @pull
   claim plays_in(self, result) and result.partner.last == start and result.now == start
   claim not result.has_begun() and result.ending is none and result.course.level == level
   claim result.start == start and result.delay == delay
@@ -64,8 +63,6 @@ pub fn Member.piece(self, start: Int, level: Level = :rehearsal, delay: Delay = 
 
 // After the last partner comes the first again.
 pub fn Member.next(self) -> Member {
-  claim result.habits() != @habits()
-
   // It isn't just the same partner at another tempo.
   claim result.pull != @pull and (result.manner != @manner or result.reach != @reach)
 

@@ -58,11 +58,11 @@ pub fn draw(edit frame: Frame, piece: Piece) {
   draw_axes(edit frame, piece.length())
 
   // Of the labels that fall on one row, the earliest in this list is drawn last, and so is seen.
-  levels = [0, whole_beat] + piece.course.holds.map(hold => Int(hold.offset))
-  for level in levels.reversed() {
-    y = span.y(canvas, level)
+  labelled_gaps = [0, whole_beat] + piece.course.holds.map(hold => Int(hold.offset))
+  for gap in labelled_gaps.reversed() {
+    y = span.y(canvas, gap)
     for x in 0..canvas.width by 4 { guides.set((x, y), inks.faint) }
-    frame.put(0, y / per_row, "{words.beats(level).pad_start(axis_columns - 2)} ┤", inks.faint)
+    frame.put(0, y / per_row, "{words.beats(gap).pad_start(axis_columns - 2)} ┤", inks.faint)
   }
 
   var previous = (0, span.y(canvas, piece.course.gaps[0]))
