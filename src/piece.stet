@@ -2,7 +2,7 @@
 //
 // A clap counts as made `delay` before its key arrives, so a piece is judged that far behind its
 // clock. Only `sounding` is up to the moment.
-part frames
+part piece_proofs
 
 import ./holds { Course, Hold, whole_beat }
 import ./levels { Level }
@@ -146,7 +146,7 @@ pub fn Piece.advance(edit self, now: Int) {
   // Time alone never gives the partner anything to answer.
   claim @partner.heard == old @partner.heard
 
-  // The partner's claps follow from the piece and the time, which frames.stet builds on.
+  // The partner's claps follow from the piece and the time, which piece_proofs.stet uses.
   claim pulse_of(self) == pulse_at(pulse_of(old self), old self, now - @delay)
 
   until = now - @delay
@@ -205,59 +205,6 @@ pub fn Piece.clap(edit self, pressed: Int) {
   @claps.push(Clap { at, has_tugged: (@partner.due, @partner.owed) != plan })
   @course.record(whole_beat * (@claps.size - @partner_claps.size) - @partner.phase(at))
   @ending = judge(@claps, @partner_claps, @course)
-}
-
-// The partner hears each clap of a piece that's still going, just once, in the beat that it counts
-// in.
-pub fn each_clap_is_heard(piece: Piece, pressed: Int) -> ProofOnly<Bool> {
-  require piece.now <= pressed
-  claim result
-
-  var clapped = copy piece, silent = copy piece
-  clapped.clap(pressed)
-  silent.advance(pressed)
-  at = pressed - piece.delay
-  var listener = copy silent.partner
-  if silent.ending is none and at >= piece.start { listener.hear(at, piece.delay) }
-  proof_only(identical(clapped.partner, listener))
-}
-
-// However late a key is, it never takes back a bell that has rung, or puts one in the past.
-pub fn no_key_rewrites_a_bell(piece: Piece, pressed: Int) -> ProofOnly<Bool> {
-  require piece.now <= pressed
-  claim result
-
-  var clapped = copy piece, silent = copy piece
-  clapped.clap(pressed)
-  silent.advance(pressed)
-  (after, before) = (clapped.sounding(), silent.sounding())
-  proof_only(clapped.ending is not none or after.last == before.last)
-}
-
-// Whether the two have clapped as one so far, and the partner is keeping its own time.
-fn is_in_unison(piece: Piece) -> Bool {
-  piece.ending is none
-    and piece.claps.size == piece.partner_claps.size
-    and piece.course.gaps.all(gap => gap == 0)
-    and piece.partner.stretch() == 0
-    and piece.partner.owed == 0
-}
-
-// A player who joins in at any bell, and whose key arrives exactly their delay after each one,
-// stays in unison.
-pub fn echoes_stay_in_unison(piece: Piece, bell: Int) -> ProofOnly<Bool> {
-  require piece.ending is none and piece.now <= bell + piece.delay
-  require if piece.has_begun() {
-    is_in_unison(piece) and bell == piece.partner.due
-  } else {
-    bell == piece.partner.last or bell == piece.partner.due
-  }
-
-  claim result
-
-  var echoed = copy piece
-  echoed.clap(bell + piece.delay)
-  proof_only(is_in_unison(echoed) and echoed.partner.last == bell and echoed.has_begun())
 }
 
 // The player gives up, unless the piece is over already. No more keys can arrive, so a clap that

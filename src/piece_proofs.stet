@@ -1,6 +1,61 @@
-// The proof that frames don't decide anything: a piece comes out the same whenever, and however
-// often, it's advanced between the player's claps.
+// Proofs about a piece that take more than one of its calls to state. The game runs none of this.
 part of piece
+
+// The partner hears each clap of a piece that's still going, just once, in the beat that it counts
+// in.
+pub fn each_clap_is_heard(piece: Piece, pressed: Int) -> ProofOnly<Bool> {
+  require piece.now <= pressed
+  claim result
+
+  var clapped = copy piece, silent = copy piece
+  clapped.clap(pressed)
+  silent.advance(pressed)
+  at = pressed - piece.delay
+  var listener = copy silent.partner
+  if silent.ending is none and at >= piece.start { listener.hear(at, piece.delay) }
+  proof_only(identical(clapped.partner, listener))
+}
+
+// However late a key is, it never takes back a bell that has rung, or puts one in the past.
+pub fn no_key_rewrites_a_bell(piece: Piece, pressed: Int) -> ProofOnly<Bool> {
+  require piece.now <= pressed
+  claim result
+
+  var clapped = copy piece, silent = copy piece
+  clapped.clap(pressed)
+  silent.advance(pressed)
+  (after, before) = (clapped.sounding(), silent.sounding())
+  proof_only(clapped.ending is not none or after.last == before.last)
+}
+
+// Whether the two have clapped as one so far, and the partner is keeping its own time.
+fn is_in_unison(piece: Piece) -> Bool {
+  piece.ending is none
+    and piece.claps.size == piece.partner_claps.size
+    and piece.course.gaps.all(gap => gap == 0)
+    and piece.partner.stretch() == 0
+    and piece.partner.owed == 0
+}
+
+// A player who joins in at any bell, and whose key arrives exactly their delay after each one,
+// stays in unison.
+pub fn echoes_stay_in_unison(piece: Piece, bell: Int) -> ProofOnly<Bool> {
+  require piece.ending is none and piece.now <= bell + piece.delay
+  require if piece.has_begun() {
+    is_in_unison(piece) and bell == piece.partner.due
+  } else {
+    bell == piece.partner.last or bell == piece.partner.due
+  }
+
+  claim result
+
+  var echoed = copy piece
+  echoed.clap(bell + piece.delay)
+  proof_only(is_in_unison(echoed) and echoed.partner.last == bell and echoed.has_begun())
+}
+
+// The rest proves that frames don't decide anything: a piece comes out the same whenever, and
+// however often, it's advanced between the player's claps.
 
 // All that time alone can change in a piece, but for its clock.
 spec data Pulse { last: Int, due: Int, owed: Int, claps: List<Int>, ending: Ending? }
