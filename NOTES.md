@@ -22,7 +22,7 @@ These hold at every level, and with any delay.
 7. I can't play a level that I haven't opened.
 8. The book gains only laps that I earned, and a saved best is never lost or made worse, even by a
    crash or a second game. A file that isn't a book is never changed. A lap is saved when it's made,
-   or else its results say that it wasn't. When the game ends, each of my laps has been saved, or else I'm
+   or else its results say that it wasn't. When the game ends, each of my laps has been saved, or I'm
    told that it wasn't, once the screen has closed.
 9. I'm told that I've dropped a clap only if one clap lowered my gap by over half a beat, since the
    last hold that I passed, or since I joined if I've passed none. When I'm whole beats out, I'm
@@ -31,16 +31,17 @@ These hold at every level, and with any delay.
 ## Other rules that a player would notice
 Playing
 - The partner claps alone until the player joins in. The player's first clap is paired with the
-  partner's nearest.
+  partner's nearest, and both counts start there.
 - A clap's gap is measured in the partner's beat as that clap leaves it. The hand shows where a clap
   would land, so it skips a little at the edge of the pink arc.
-- A hold that's been passed stays passed, and one that's been overshot has to be gone back for.
+- A clap outside the current stretch starts that hold again. A hold that's been passed stays passed,
+  and one that's been overshot has to be gone back for.
 - The gap doesn't wrap around. After a dropped or an extra clap, the marker is in the same place,
   but nothing counts until the clap is made up.
 - A player is well behind when they're over half a beat behind the last hold, or over three quarters
-  short of the next holding point or the finish. A dropped clap that rule 9 allows for is still
-  called one after it's been made up. A concert or an encore advises drifting even before the
-  opening hold.
+  short of the next holding point or the finish. In a rehearsal they're then told that they've dropped
+  a clap whenever rule 9 allows it, even one that they've since made up. A concert or an encore tells
+  them to drift, even before the opening hold.
 - The clap that passes the opening hold isn't after it, so a lurch on that clap only costs a star. If
   a lurch that loses a piece also puts the player four ahead, the results still call it a lurch.
 

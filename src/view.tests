@@ -3,6 +3,35 @@ import ./cases { Pause, lapped_at, smooth_lap }
 import ./levels { Level }
 import ./seats { Seat, cards, down, escape, right, up }
 
+test "the README's first piece goes as it says" {
+  steps: List<(List<Int>, Text, Text)> = [
+    ([750], "0.00", "Hold it there."),
+    ([1500, 2250, 3000], "0.00", "Edge ahead: clap a little faster, toward the yellow stretch."),
+    ([3675], "0.09", "Your partner is falling in with you. Push a little harder."),
+    ([4350, 5025, 5700, 6375], "0.48", "Hold it there."),
+    ([7125, 7875, 8625], "0.48", "Every hold is passed. Close the ring, and clap together."),
+    ([9300, 9975, 10_650, 11_325, 12_000], "1.00", "You lapped Ada!"),
+  ]
+
+  var seat = Seat.new()
+  seat.press("\r")
+  expect seat.screen()
+    .contains("Feel the pulse, then join in with Space as the hand passes the top.")
+  for (claps, gap, line) in steps {
+    for at in claps {
+      seat.wait(at - seat.now)
+      seat.press(" ")
+    }
+
+    expect seat.screen().contains(" {gap} beat") and seat.screen().contains(line)
+  }
+
+  seat.wait(1500)
+  results = seat.screen()
+  expect results.contains("You lapped Ada!  17 claps to 16, in 11 s.  ★★★ 0 lurches")
+  expect results.contains("Score 8, a new best!") and seat.offers(:bram, :rehearsal)
+}
+
 test "at 80 by 24, nothing is cut short and no key is parted from its help" {
   var seat = Seat.new(book: lapped_at(Level.all))
   welcome = seat.screen()
